@@ -1,0 +1,113 @@
+// Pairs as many equations as possible with unknowns that they mention.
+import ./incidence { Incidence }
+
+pub type Pairing { pub readonly column_of: List<Size?>, pub readonly row_of: List<Size?> }
+  // Partners name each other, so no row or column has two.
+  claim every row in 0..@column_of.size {
+    if @column_of[row] is some(column) { column < @row_of.size and @row_of[column] == row }
+  }
+  claim every column in 0..@row_of.size {
+    if @row_of[column] is some(row) { row < @column_of.size and @column_of[row] == column }
+  }
+
+// Whether this is a pairing of these rows and columns, in which each row mentions its partner.
+pub spec fn Pairing.fits(self, incidence: Incidence) -> Bool {
+  @column_of.size == incidence.rows.size
+    and @row_of.size == incidence.column_count
+    and every row in 0..@column_of.size {
+      if @column_of[row] is some(column) { incidence.rows[row].has(column) }
+    }
+}
+
+// Pairs a row with the column at `position` in it. Their earlier partners are left unpaired.
+fn Pairing.pair(edit self, incidence: Incidence, row: Size, position: Size) {
+  proved require @fits(incidence)
+  claim @fits(incidence)
+
+  column = incidence.rows[row][position]
+  if @column_of[row] is some(earlier) { @row_of[earlier] = none }
+  if @row_of[column] is some(earlier) { @column_of[earlier] = none }
+  @column_of[row] = column
+  @row_of[column] = row
+}
+
+// A row on the search's path, and how many of its columns have been tried.
+type Step { row: Size, tried: Size = 0 }
+
+// A row and the position in it of the column that it should take.
+type Move { row: Size, position: Size }
+
+// Looks for a chain of moves that pairs `start`, and leaves every paired row with some partner. It
+// skips the rows that are marked as seen, and marks those that it visits. The path is a list and
+// not a recursion, since it can be as long as the model.
+fn Pairing.find_moves(
+  self,
+  incidence: Incidence,
+  start: Size,
+  is_backward: Bool,
+  edit is_seen: [Bool],
+) -> List<Move> {
+  var path: List<Step> = [Step { row: start }]
+  while path.pop() is some(step) {
+    columns = incidence.rows[step.row]
+    if step.tried == 0 and columns.find_where(column => @row_of[column] is none) is some(free) {
+      var moves = path.map(earlier => Move {
+        row: earlier.row,
+        position: nth_position(incidence.rows[earlier.row], earlier.tried - 1, is_backward),
+      })
+
+      moves.push(Move { row: step.row, position: free })
+      return moves
+    }
+
+    if step.tried == columns.size { continue }
+    path.push(Step { row: step.row, tried: step.tried + 1 })
+    column = columns[nth_position(columns, step.tried, is_backward)]
+    if @row_of[column] is some(holder) and not is_seen[holder] {
+      is_seen[holder] = true
+      path.push(Step { row: holder })
+    }
+  }
+
+  []
+}
+
+fn nth_position(columns: [Size], n: Size, is_backward: Bool) -> Size {
+  if is_backward { columns.size - 1 - n } else { n }
+}
+
+// Returns a pairing with as many pairs as possible, by Pothen and Fan's method. Each round visits
+// a row at most once. Rounds scan the rows' columns in alternate directions, so that few are
+// needed.
+pub fn largest(incidence: Incidence) -> Pairing {
+  claim result.fits(incidence)
+
+  var pairing = Pairing {
+    column_of: List.filled(incidence.rows.size, none),
+    row_of: List.filled(incidence.column_count, none),
+  }
+
+  var has_grown = true, is_backward = false
+  while has_grown {
+    invariant pairing.fits(incidence)
+
+    has_grown = false
+    var is_seen = List.filled(incidence.rows.size, false)
+    for start in 0..incidence.rows.size {
+      invariant pairing.fits(incidence)
+
+      if pairing.column_of[start] is not none { continue }
+      moves = pairing.find_moves(incidence, start, is_backward, edit is_seen)
+      for move in moves {
+        invariant pairing.fits(incidence)
+
+        pairing.pair(incidence, move.row, move.position)
+        has_grown = true
+      }
+    }
+
+    is_backward = not is_backward
+  }
+
+  pairing
+}

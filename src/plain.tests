@@ -1,0 +1,36 @@
+// Small systems of equations, and slow, obvious answers about them. Nothing here calls the code
+// that it checks.
+import ./incidence { Incidence }
+
+pub type Column = Int where 0 <= it < 6
+pub type Row = List<Column> where it.size <= 4
+pub type Rows = List<Row> where it.size <= 7
+
+// A system with just enough columns for these rows.
+pub fn system_of(rows: Rows) -> Incidence {
+  column_count = (rows.flat_map(row => row).max() else -1) + 1
+  Incidence.new(rows.map(row => row.map(column => Size(column))), column_count)
+}
+
+// Every system of this shape is given by one number below 2^(row_count * column_count).
+pub fn numbered_system(row_count: Size, column_count: Size, number: Int) -> Incidence {
+  var rows = List.filled(row_count, List<Size>())
+  for cell in 0..row_count * column_count {
+    if ((number >> cell) & 1) == 1 { rows[cell / column_count].push(cell % column_count) }
+  }
+
+  Incidence.new(rows, column_count)
+}
+
+// The most pairs that these rows can make without the columns that are taken, by trying every way.
+pub fn most_pairs(rows: [List<Size>], taken: [Size] = []) -> Int {
+  [first, ..] = rows else return 0
+  var best = most_pairs(rows[1..], taken)
+  for column in first {
+    if not taken.has(column) {
+      best = max(best, 1 + most_pairs(rows[1..], taken + [column]))
+    }
+  }
+
+  best
+}
