@@ -14,3 +14,47 @@ pub fn Incidence.new(take rows: List<List<Size>>, column_count: Size) -> Inciden
 
   Incidence { rows, column_count }
 }
+
+// Whether `other` is this system with its rows and columns exchanged.
+pub spec fn Incidence.is_transpose_of(self, other: Incidence) -> Bool {
+  @rows.size == other.column_count
+    and @column_count == other.rows.size
+    and every row in 0..other.rows.size {
+      every column in 0..other.column_count {
+        other.rows[row].has(column) == @rows[column].has(row)
+      }
+    }
+}
+
+pub fn Incidence.transposed(self) -> Incidence {
+  claim result.is_transpose_of(self)
+
+  var rows_of = List.filled(@column_count, List<Size>())
+  for row in 0..@rows.size {
+    invariant rows_of.size == @column_count
+    invariant every column in 0..@column_count {
+      every other in rows_of[column] { other < row and @rows[other].has(column) }
+    }
+
+    invariant every other in 0..row {
+      every column in @rows[other] { rows_of[column].has(other) }
+    }
+
+    for at, mentioned in @rows[row] {
+      invariant rows_of.size == @column_count
+      invariant every column in 0..@column_count {
+        every other in rows_of[column] { other <= row and @rows[other].has(column) }
+      }
+
+      invariant every other in 0..row {
+        every column in @rows[other] { rows_of[column].has(other) }
+      }
+
+      invariant every done in 0..at { rows_of[@rows[row][done]].has(row) }
+
+      rows_of[mentioned].push(row)
+    }
+  }
+
+  Incidence { rows: rows_of, column_count: @rows.size }
+}

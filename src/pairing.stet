@@ -19,6 +19,9 @@ pub spec fn Pairing.fits(self, incidence: Incidence) -> Bool {
     }
 }
 
+// The same pairs, as a pairing of the transpose.
+pub fn Pairing.transposed(self) -> Pairing { Pairing { column_of: @row_of, row_of: @column_of } }
+
 // Pairs a row with the column at `position` in it. Their earlier partners are left unpaired.
 fn Pairing.pair(edit self, incidence: Incidence, row: Size, position: Size) {
   proved require @fits(incidence)

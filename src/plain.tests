@@ -34,3 +34,25 @@ pub fn most_pairs(rows: [List<Size>], taken: [Size] = []) -> Int {
 
   best
 }
+
+// The equations that can be deleted without the loss of a pair.
+pub fn spare_rows(system: Incidence) -> List<Size> {
+  var spare = List<Size>()
+  for row in 0..system.rows.size {
+    var others = copy system.rows
+    others.remove(row)
+    if most_pairs(others) == most_pairs(system.rows) { spare.push(row) }
+  }
+
+  spare
+}
+
+// The unknowns that can be left out without the loss of a pair.
+pub fn spare_columns(system: Incidence) -> List<Size> {
+  var spare = List<Size>()
+  for column in 0..system.column_count {
+    if most_pairs(system.rows, [column]) == most_pairs(system.rows) { spare.push(column) }
+  }
+
+  spare
+}
