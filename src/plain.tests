@@ -56,3 +56,26 @@ pub fn spare_columns(system: Incidence) -> List<Size> {
 
   spare
 }
+
+// Whether these equations mention only as many unknowns as there are of them, so that they can be
+// solved with no others. Bit n of `chosen` stands for equation n.
+fn is_self_contained(system: Incidence, chosen: Int) -> Bool {
+  var equations = 0, unknowns = Set<Size>()
+  for row, columns in system.rows {
+    if ((chosen >> row) & 1) == 0 { continue }
+    equations += 1
+    unknowns.extend(columns)
+  }
+
+  unknowns.size == equations
+}
+
+// Whether neither of two equations in a sound system can be solved without the other.
+pub fn are_inseparable(system: Incidence, one: Size, other: Size) -> Bool {
+  for chosen in 0..1 << system.rows.size {
+    has_just_one = ((chosen >> one) & 1) != ((chosen >> other) & 1)
+    if has_just_one and is_self_contained(system, chosen) { return false }
+  }
+
+  true
+}
