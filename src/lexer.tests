@@ -1,0 +1,40 @@
+fn texts(text: Str) -> Text { tokenize(0, text).map(token => token.text).join("|") }
+
+fn mistake_in(bytes: [u8]) -> Text {
+  _ = tokenize(0, bytes) catch e {
+    return "{e.place?.line else 0}:{e.place?.column else 0} {e.message}"
+  }
+
+  "no mistake"
+}
+
+test texts {
+  "p.v-n.v<=R*i;"          => "p|.|v|-|n|.|v|<=|R|*|i|;|"
+  "1 2.5 .5 3. 1e-3 2E+4"  => "1|2.5|.5|3.|1e-3|2E+4|"
+  "1:n"                    => "1|:|n|"
+  "a // b\nc /* d\ne */ f" => "a|c|f|"
+  "셀_1.온도 + ΔT"         => "셀_1|.|온도|+|ΔT|"
+  "\u{feff}a // b\rc\r\nd" => "a|c|d|"
+  ""                       => ""
+}
+
+test "Hangul that's saved in pieces is the same name" {
+  expect texts("\u{1109}\u{1166}\u{11af}") == "셀|"
+}
+
+test "columns count characters, and CR LF is one line break" {
+  places = tokenize(3, "온도 = 1\r\n  x").map(token => (token.place.line, token.place.column))
+  expect places == [(1, 1), (1, 4), (1, 6), (2, 3), (2, 4)]
+}
+
+test "only the words of expressions are reserved" {
+  expect tokenize(0, "if flow").map(token => token.kind) == [:keyword, :name, :end]
+}
+
+test "mistakes say where they are" {
+  expect mistake_in("a\n /* b") == "2:2 this comment is never closed"
+  expect mistake_in("1e+x") == "1:4 expected an exponent"
+  expect mistake_in("a ＝ b") == "1:3 unexpected character `＝` (U+FF1D)"
+  expect mistake_in("a\u{1b}") == "1:2 unexpected character U+001B"
+  expect mistake_in(['a', '\n', 0xbc, 0xbf]) == "2:1 this line isn't UTF-8; save the file as UTF-8"
+}
