@@ -1,0 +1,132 @@
+// Parses expressions. The functions go from the loosest operators to the tightest.
+part of parser
+
+const logic_operators: List<Text> = ["and", "or", "<", "<=", ">", ">=", "==", "!="]
+
+// Comparisons and logic are never worked out, so their precedence doesn't matter.
+fn Parser.expression(edit self) -> Expr {
+  place = @peek().place
+  var operands: List<Expr> = [@terms()]
+  while logic_operators.has(@peek().text) {
+    @at += 1
+    operands.push(@terms())
+  }
+
+  if operands.size == 1 { operands.remove(0) } else { Expr { form: :logic, operands, place } }
+}
+
+fn Parser.eat_operator(edit self, choices: [Operator]) -> Operator? {
+  for operator in choices {
+    if @eat(operator.symbol) { return operator }
+  }
+
+  none
+}
+
+fn chain(take operands: List<Expr>, take operators: List<Operator>) -> Expr {
+  if operators.is_empty() { return operands.remove(0) }
+  place = operands[0].place
+  Expr { form: :arithmetic(operators), operands, place }
+}
+
+fn Parser.terms(edit self) -> Expr {
+  var operands: List<Expr> = [@factors()], operators = List<Operator>()
+  while @eat_operator([:add, :subtract]) is some(operator) {
+    operators.push(operator)
+    operands.push(@factors())
+  }
+
+  chain(operands, operators)
+}
+
+fn Parser.factors(edit self) -> Expr {
+  var operands: List<Expr> = [@factor()], operators = List<Operator>()
+  while @eat_operator([:multiply, :divide]) is some(operator) {
+    operators.push(operator)
+    operands.push(@factor())
+  }
+
+  chain(operands, operators)
+}
+
+fn Parser.factor(edit self) -> Expr {
+  max_depth max_nesting
+
+  place = @peek().place
+  if @eat("+") { return @factor() }
+  if @eat("-") {
+    return Expr { form: :negation, operands: [@factor()], place }
+  }
+
+  if @eat("not") { return Expr { form: :logic, operands: [@factor()], place } }
+  base = @primary()
+  if @eat("^") { chain([base, @factor()], [:power]) } else { base }
+}
+
+fn Parser.primary(edit self) -> Expr {
+  place = @peek().place
+  if @peek().kind == :number {
+    value = @peek().text.to_int()
+    @at += 1
+    return Expr { form: :number(value), place }
+  }
+
+  if @eat("(") {
+    inner = @expression()
+    @need(")")
+    return inner
+  }
+
+  if @eat("if") {
+    condition = @expression()
+    @need("then")
+    chosen = @expression()
+    @need("else")
+    return Expr { form: :logic, operands: [condition, chosen, @expression()], place }
+  }
+
+  if @eat_call("der") {
+    if @peek().kind != :name { fail @expected("the name of a variable") }
+    variable = @reference()
+    if not @eat(")") { fail @expected("`)`, since `der` takes just a variable") }
+    return Expr { form: :derivative(variable), place }
+  }
+
+  if @eat_call("sum") {
+    term = @expression()
+    @need("for")
+    range = @range()
+    @need(")")
+    return Expr { form: :sum(range), operands: [term], place }
+  }
+
+  if @peek().kind != :name { fail @expected("an expression") }
+  if @peek(1).text != "(" { return Expr { form: :reference(@reference()), place } }
+  function = @name()
+  Expr { form: :call(function.text), operands: @expressions_between("(", ")"), place }
+}
+
+// Parses a list with commas. It's empty if `open` doesn't come next.
+fn Parser.expressions_between(edit self, open: Str, close: Str) -> List<Expr> {
+  if not @eat(open) { return [] }
+  var items: List<Expr> = [@expression()]
+  while @eat(",") { items.push(@expression()) }
+  @need(close)
+  items
+}
+
+fn Parser.reference(edit self) -> Reference {
+  var segments = List<Segment>()
+  loop {
+    segments.push(Segment { name: @name(), indexes: @expressions_between("[", "]") })
+    if not @eat(".") { return Reference { segments } }
+  }
+}
+
+fn Parser.range(edit self) -> Range {
+  counter = @name()
+  @need("in")
+  first = @expression()
+  @need(":")
+  Range { counter, first, last: @expression() }
+}
