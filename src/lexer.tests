@@ -1,11 +1,9 @@
+import ./mistakes { mistake_of }
+
 fn texts(text: Str) -> Text { tokenize(0, text).map(token => token.text).join("|") }
 
 fn mistake_in(bytes: [u8]) -> Text {
-  _ = tokenize(0, bytes) catch e {
-    return "{e.place?.line else 0}:{e.place?.column else 0} {e.message}"
-  }
-
-  "no mistake"
+  mistake_of(() => { _ = tokenize(0, bytes) })
 }
 
 test texts {

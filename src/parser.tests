@@ -1,3 +1,5 @@
+import ./mistakes { mistake_of }
+
 fn show_reference(reference: Reference) -> Text {
   reference.segments
     .map(segment => {
@@ -51,4 +53,56 @@ test "a sum can be of any length, but nesting is limited" {
   expect grouped("a + ".repeat(20_000) + "a") succeeds
   expect grouped("(".repeat(max_nesting - 1) + "a" + ")".repeat(max_nesting - 1)) == "a"
   expect grouped("(".repeat(max_nesting) + "a") fails TooDeep {}
+}
+
+const sample = """
+  function ocv(soc, T);
+  connector Pipe \{ potential p; flow flow; }
+  model Plate \{
+    parameter n = 2, area;
+    for k in 1:n \{
+      heat: T[k]   =  /* in kelvin */
+        300;
+      connect(inlet, channel[k].a, outlet);
+    }
+    unknown T[n];
+    Channel channel[n](length = 2 * area, width = 1);
+  }
+  """
+
+test "a file's definitions are read with their members and statements" {
+  [function, connector, model] = parse(0, sample) else panic("expected three definitions")
+  expect function.kind == :function(2)
+  expect connector.members.map(member => member.content)
+    == [:variable(:potential), :variable(:flow)]
+  expect model.members.map(member => member.name.text) == ["n", "area", "T", "channel"]
+  expect model.members[1].content == :parameter(none)
+  expect model.members[3].content is :instance(of, [_, _]) and of.text == "Channel"
+
+  [:repeat(_, [:equation(equation), :connect(ends)])] =
+    model.statements else panic("expected a loop")
+  expect equation.label == "heat" and equation.text == "T[k] = 300" and equation.place.line == 6
+  expect ends.map(show_reference) == ["inlet", "channel[k].a", "outlet"]
+}
+
+fn mistake_in(text: Str) -> Text {
+  mistake_of(() => { _ = parse(0, text) })
+}
+
+test mistake_in {
+  ""                                    => "no mistake"
+  `class A {}`                          => "1:1 expected `model`, `connector` or `function`, but found `class`"
+  `model A { x = 1;`                    => "1:17 expected `}`, but found the end of the file"
+  `model A { x = 1 }`                   => "1:17 expected `;`, but found `}`"
+  `model A { x == 1; }`                 => "1:17 expected `=`, but found `;`"
+  `model A { unknown x = 1; }`          => "1:21 expected `;`, but found `=`"
+  `model A { flow i; }`                 => "1:11 a flow belongs in a connector"
+  `model A { connect(p); }`             => "1:20 expected `,` and another connector, but found `)`"
+  `model A { for k in 1:2 { Pin p; } }` => "1:26 a loop can't hold a declaration"
+  `connector A { unknown v; }`          => "1:15 expected `potential`, `flow` or `}`, but found `unknown`"
+}
+
+test "deep nesting is a mistake and not a crash" {
+  deep = each("-".repeat(9000), `for k in 1:1 {`.repeat(9000))
+  expect mistake_in(`model A {` + deep).ends_with("this is nested more than 500 deep")
 }

@@ -3,6 +3,36 @@ import ./source { Place }
 
 pub data Name { text: Text, place: Place }
 
+pub type Kind =
+  | model
+  | connector
+  | function(arity: Size)  // a curve or a table, whose body doesn't affect the structure
+
+pub data Definition {
+  kind: Kind,
+  name: Name,
+  members: List<Member> = [],
+  statements: List<Statement> = [],
+}
+
+// `sizes` is empty unless the member is an array.
+pub data Member { name: Name, sizes: List<Expr> = [], content: Content }
+
+pub type Content =
+  | parameter(Expr?)
+  | variable(Role)
+  | instance(Name, List<Setting>)  // of a model or a connector
+
+pub type Role = unknown | input | potential | flow
+
+// Overrides a component's parameter, as `R = 2` does in `Resistor load(R = 2)`.
+pub data Setting { parameter: Name, value: Expr }
+
+pub type Statement = equation(Equation) | connect(List<Reference>) | repeat(Range, List<Statement>)
+
+// `text` has no comments, and a single space for each gap.
+pub data Equation { label: Text?, text: Text, left: Expr, right: Expr, place: Place }
+
 // An expression keeps just enough to tell what it mentions, and to work out whole numbers.
 pub data Expr { form: Form, operands: List<Expr> = [], place: Place }
 
