@@ -1,0 +1,220 @@
+// Expands a model into all of its components, connectors and variables.
+import ./library { Library, Template }
+import ./source { Place }
+import ./syntax { Expr, Member, Range, Reference, Role }
+import ./whole
+
+// This is the most nodes that the graph library takes.
+const max_array_size = 1 << 30
+
+// What a reference stands for. An array's elements have consecutive numbers.
+pub type Target = constant(Int?) | variable(Size) | instance(Size)
+
+// A member of one instance. For an array, `first` is its first element.
+type Slot { first: Target, sizes: List<Size> = [] }
+
+// A component or a connector. The root is the model that's being checked, and its path is empty.
+pub type Instance {
+  pub readonly template: read Template,
+  pub readonly path: Text,
+  pub readonly parent: Size?,
+  slots: List<Slot?>,  // one for each of the template's members, filled in as it's expanded
+}
+
+pub data Variable { name: Text, role: Role, instance: Size }
+
+pub type Tree {
+  pub readonly instances: List<Instance>,
+  pub readonly variables: List<Variable> = [],
+  pub readonly order: List<Size> = [],  // of the instances: depth first, by name and then index
+}
+
+pub const root: Size = 0
+
+// Where an expression is read: in which instance, and at which turn of the loops around it.
+pub data Scope { instance: Size, counters: List<(Text, Int)> = [] }
+
+// Describes the loops' turn, as in `row = 1, k = 2`.
+pub fn Scope.turn(self) -> Text {
+  @counters.map(((name, value)) => "{name} = {value}").join(", ")
+}
+
+// A mistake that may only arise in some instances of a model says which one it arose in.
+pub fn Tree.mistake(self, scope: Scope, place: Place, message: Str) -> source.Mistake {
+  var text = copy message
+  path = @instances[scope.instance].path
+  if not path.is_empty() { text.add(", in {path}") }
+  if not scope.counters.is_empty() { text.add(", when {scope.turn()}") }
+  place.mistake(text)
+}
+
+fn Tree.value(self, scope: Scope, expr: Expr) -> Int? {
+  var operands = List<Int>()
+  for operand in expr.operands { operands.push(try @value(scope, operand)) }
+  match expr.form {
+    :number(value) => value
+    :reference(reference) => if @resolve(scope, reference) is :constant(value) {
+      value
+    } else {
+      none
+    }
+    :call(function) => whole.call(function, operands)
+    :negation => whole.apply(0, :subtract, operands[0])
+    :arithmetic(operators) => {
+      var total = operands[0]
+      for at, operator in operators { total = try whole.apply(total, operator, operands[at + 1]) }
+      total
+    }
+    :derivative(_) | :logic | :sum(_) => none
+  }
+}
+
+fn Tree.whole_value(self, scope: Scope, expr: Expr) -> Int {
+  @value(scope, expr)
+    else fail @mistake(scope, expr.place, "this can't be worked out as a whole number")
+}
+
+// Calls `visit` for each turn of a loop.
+pub fn Tree.for_each_turn(self, scope: Scope, range: Range, visit: fn(Scope) fails source.Mistake) {
+  var inner = copy scope
+  for value in @whole_value(scope, range.first)..=@whole_value(scope, range.last) {
+    inner.counters.push((range.counter.text, value))
+    visit(inner)
+    _ = inner.counters.pop()
+  }
+}
+
+fn Tree.element(self, scope: Scope, slot: Slot, segment: syntax.Segment) -> Target {
+  var offset = 0
+  for dimension, expr in segment.indexes {
+    index = @whole_value(scope, expr)
+    size = slot.sizes[dimension]
+    if not 1 <= index <= size {
+      fail @mistake(scope, expr.place, "index {index} of `{segment.name.text}` is outside 1:{size}")
+    }
+
+    offset = offset * size + index - 1
+  }
+
+  match slot.first {
+    :constant(value) => :constant(value)
+    :variable(first) => :variable(first + offset)
+    :instance(first) => :instance(first + offset)
+  }
+}
+
+pub fn Tree.resolve(self, scope: Scope, reference: Reference) -> Target {
+  var target = Target.instance(scope.instance)
+  for segment in reference.segments {
+    :instance(holder) = target else panic("only an instance has members")
+    instance = @instances[holder]
+    position = instance.template.positions.get(segment.name.text) else {
+      // It's a loop counter, or else `time` or `pi`.
+      return :constant(scope.counters.first_where(((name, _)) => name == segment.name.text)?.1)
+    }
+
+    slot = instance.slots[position] else panic("a member is expanded before it's used")
+    target = @element(scope, slot, segment)
+  }
+
+  target
+}
+
+fn Instance.new(template: Template, take path: Text, parent: Size?) -> Instance {
+  Instance { template, path, parent, slots: List.filled(template.members.size, none) }
+}
+
+// The full names of a member's elements, with the last index changing fastest.
+fn element_names(path: Str, name: Str, sizes: [Size]) -> List<Text> {
+  whole_name = if path.is_empty() { "{name}" } else { "{path}.{name}" }
+  if sizes.is_empty() { return [whole_name] }
+  if sizes.has(0) { return [] }
+  var names: List<Text> = ["{whole_name}["]
+  for dimension, size in sizes {
+    end = if dimension == sizes.size - 1 { "]" } else { "," }
+    names = names.flat_map(start => List.filled_by(size, at => "{start}{at + 1}{end}"))
+  }
+
+  names
+}
+
+fn Tree.sizes(self, scope: Scope, member: Member) -> List<Size> {
+  var sizes = List<Size>(), elements = 1
+  for expr in member.sizes {
+    size = @whole_value(scope, expr)
+    if size < 0 {
+      fail @mistake(scope, expr.place, "an array can't have {size} elements")
+    }
+
+    if size > max_array_size or elements * size > max_array_size {
+      fail @mistake(
+        scope,
+        expr.place,
+        "an array can't have over {max_array_size.with_commas()} elements",
+      )
+    }
+
+    elements *= size
+    sizes.push(size)
+  }
+
+  sizes
+}
+
+// Gives values to the parameters that the instance's parent didn't set.
+fn Tree.set_parameters(edit self, scope: Scope) {
+  template = @instances[scope.instance].template
+  for position in template.parameter_order {
+    if @instances[scope.instance].slots[position] is not none { continue }
+    value = if template.members[position].content is :parameter(some(expr)) {
+      @value(scope, expr)
+    } else {
+      none
+    }
+
+    @instances[scope.instance].slots[position] = Slot { first: :constant(value) }
+  }
+}
+
+// Adds an instance's variables, and its children, which are left to be expanded in their turn.
+fn Tree.add_members(edit self, library: Library, scope: Scope) {
+  from library
+
+  id = scope.instance
+  template = @instances[id].template
+  for position, member in template.members {
+    sizes = @sizes(scope, member)
+    names = element_names(@instances[id].path, member.name.text, sizes)
+    match member.content {
+      :parameter(_) => {}
+      :variable(role) => {
+        @instances[id].slots[position] = Slot { first: :variable(@variables.size), sizes }
+        for name in take names { @variables.push(Variable { name, role, instance: id }) }
+      }
+      :instance(of, settings) => {
+        @instances[id].slots[position] = Slot { first: :instance(@instances.size), sizes }
+        var child = Instance.new(library.template(of), "", id)
+        for setting in settings {
+          slot = Slot { first: :constant(@value(scope, setting.value)) }
+          child.slots[child.template.positions[setting.parameter.text]] = slot
+        }
+
+        for path in take names { @instances.push(Instance { ..child, path }) }
+      }
+    }
+  }
+}
+
+// The library's names have to have been checked.
+pub fn expand(library: Library, model: Template) -> Tree {
+  var tree = Tree { instances: [Instance.new(model, "", none)] }, waiting: List<Size> = [root]
+  while waiting.pop() is some(instance) {
+    first_child = tree.instances.size
+    tree.order.push(instance)
+    tree.set_parameters(Scope { instance })
+    tree.add_members(library, Scope { instance })
+    for child in reverse first_child..tree.instances.size { waiting.push(child) }
+  }
+
+  tree
+}
