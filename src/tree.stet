@@ -16,9 +16,11 @@ type Slot { first: Target, sizes: List<Size> = [] }
 // A component or a connector. The root is the model that's being checked, and its path is empty.
 pub type Instance {
   pub readonly template: read Template,
-  pub readonly path: Text,
+  pub readonly path: Text = "",
   pub readonly parent: Size?,
-  slots: List<Slot?>,  // one for each of the template's members, filled in as it's expanded
+  pub readonly children: List<Size> = [],
+  pub readonly place: Place,  // where it's declared
+  slots: List<Slot?>,         // one for each of the template's members, filled in as it's expanded
 }
 
 pub data Variable { name: Text, role: Role, instance: Size }
@@ -120,8 +122,16 @@ pub fn Tree.resolve(self, scope: Scope, reference: Reference) -> Target {
   target
 }
 
-fn Instance.new(template: Template, take path: Text, parent: Size?) -> Instance {
-  Instance { template, path, parent, slots: List.filled(template.members.size, none) }
+pub fn Instance.is_connector(self) -> Bool { @template.kind == :connector }
+
+// The variable for a connector's member, which is given by its position in the template.
+pub fn Instance.variable(self, position: Size) -> Size {
+  some(:variable(id)) = @slots[position]?.first else panic("a connector holds only variables")
+  id
+}
+
+fn Instance.new(template: Template, parent: Size?, place: Place) -> Instance {
+  Instance { template, parent, place, slots: List.filled(template.members.size, none) }
 }
 
 // The full names of a member's elements, with the last index changing fastest.
@@ -193,13 +203,16 @@ fn Tree.add_members(edit self, library: Library, scope: Scope) {
       }
       :instance(of, settings) => {
         @instances[id].slots[position] = Slot { first: :instance(@instances.size), sizes }
-        var child = Instance.new(library.template(of), "", id)
+        var child = Instance.new(library.template(of), id, member.name.place)
         for setting in settings {
           slot = Slot { first: :constant(@value(scope, setting.value)) }
           child.slots[child.template.positions[setting.parameter.text]] = slot
         }
 
-        for path in take names { @instances.push(Instance { ..child, path }) }
+        for path in take names {
+          @instances[id].children.push(@instances.size)
+          @instances.push(Instance { ..child, path })
+        }
       }
     }
   }
@@ -207,13 +220,13 @@ fn Tree.add_members(edit self, library: Library, scope: Scope) {
 
 // The library's names have to have been checked.
 pub fn expand(library: Library, model: Template) -> Tree {
-  var tree = Tree { instances: [Instance.new(model, "", none)] }, waiting: List<Size> = [root]
+  var tree = Tree { instances: [Instance.new(model, none, model.name.place)] }
+  var waiting: List<Size> = [root]
   while waiting.pop() is some(instance) {
-    first_child = tree.instances.size
     tree.order.push(instance)
     tree.set_parameters(Scope { instance })
     tree.add_members(library, Scope { instance })
-    for child in reverse first_child..tree.instances.size { waiting.push(child) }
+    for child in reverse tree.instances[instance].children { waiting.push(child) }
   }
 
   tree
