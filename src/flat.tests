@@ -1,0 +1,64 @@
+import ./mistakes { mistake_of }
+import ./parser
+
+const parts = """
+  connector Pin \{ potential v; flow i; }
+  model Load \{ Pin p; input demand; p.i = demand; }
+  model Box \{ Pin p; Load load; connect(p, load.p); load.demand = 1; }
+  """
+
+// The unknowns that each equation mentions, in a model with this body.
+fn mentions(body: Str) -> Text {
+  library = Library.new(parser.parse(0, "model A \{\n{body} }\n{parts}"))
+  model = flatten(library, "A")
+  model.incidence().rows
+    .map(row => row.map(column => model.unknown_name(column)).join(" "))
+    .join("; ")
+}
+
+test "an equation mentions each unknown once, and nothing that's known" {
+  expect mentions(`parameter R; input u; unknown x, y; y * y = R * x + der(u) + u * time;`) == "x y"
+  expect mentions(`unknown x, y, z; 0 = if x > 0 then y else z;`) == "x y z"
+}
+
+test "a state is known in every equation, and its derivative isn't" {
+  expect mentions(`unknown x, y; der(x) = y - x; y = x;`) == "der(x) y; y"
+  expect mentions(`Load a; der(a.p.v) = a.p.v;`) == "der(a.p.v); a.p.i; a.demand a.p.i"
+}
+
+test "loops and sums are unrolled, and may be empty" {
+  expect mentions(`unknown x[3]; for k in 1:3 { 0 = sum(x[j] for j in k + 1:3); }`)
+    == "x[2] x[3]; x[3]; "
+  expect mentions(`unknown x[2, 3]; for r in 1:2 { for c in 3:r + 1 { x[r, c - 1] = 0; } }`)
+    == "x[2,2]"
+}
+
+test "a connector joins one junction inside its component, and another outside" {
+  expect mentions(`Box a, b; connect(a.p, b.p);`).split_text("; ").list().first_items(6) == [
+    "a.p.i b.p.i",
+    "a.p.v b.p.v",
+    "a.load.demand",
+    "a.load.p.i a.p.i",
+    "a.load.p.v a.p.v",
+    "a.load.demand a.load.p.i",
+  ]
+}
+
+test "equations are numbered alike in any order" {
+  first = `for k in 1:1 { x[k] = 0; }`
+  second = `for k in 2:3 { x[k] = 0; }`
+  expect mentions(each("unknown x[3]; {first} {second}", "{second} {first} unknown x[3];"))
+    == "x[1]; x[2]; x[3]"
+}
+
+fn mistake_in(body: Str) -> Text {
+  mistake_of(() => { _ = mentions(body) })
+}
+
+test mistake_in {
+  `unknown x[2]; x[0] = 1;`                      => "2:17 index 0 of `x` is outside 1:2"
+  `unknown x[2]; for k in 1:2 { x[k + 1] = 1; }` => "2:32 index 3 of `x` is outside 1:2, when k = 2"
+  `for k in 1:time {}`                           => "2:12 an index or a range can only use parameters and loop counters"
+  `for k in 1:pi {}`                             => "2:12 this can't be worked out as a whole number"
+  `Load a; connect(a.p, a.p);`                   => "2:22 this connector is connected to itself"
+}
