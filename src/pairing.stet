@@ -19,6 +19,13 @@ pub spec fn Pairing.fits(self, incidence: Incidence) -> Bool {
     }
 }
 
+// Whether every row and every column has a partner.
+pub fn Pairing.is_complete(self) -> Bool {
+  claim result == (not @column_of.has(none) and not @row_of.has(none))
+
+  @column_of.all(column => column is not none) and @row_of.all(row => row is not none)
+}
+
 // The same pairs, as a pairing of the transpose.
 pub fn Pairing.transposed(self) -> Pairing { Pairing { column_of: @row_of, row_of: @column_of } }
 

@@ -37,8 +37,8 @@ pub const root: Size = 0
 pub data Scope { instance: Size, counters: List<(Text, Int)> = [] }
 
 // Describes the loops' turn, as in `row = 1, k = 2`.
-pub fn Scope.turn(self) -> Text {
-  @counters.map(((name, value)) => "{name} = {value}").join(", ")
+pub fn turn_text(counters: [(Text, Int)]) -> Text {
+  counters.map(((name, value)) => "{name} = {value}").join(", ")
 }
 
 // A mistake that may only arise in some instances of a model says which one it arose in.
@@ -46,7 +46,7 @@ pub fn Tree.mistake(self, scope: Scope, place: Place, message: Str) -> source.Mi
   var text = copy message
   path = @instances[scope.instance].path
   if not path.is_empty() { text.add(", in {path}") }
-  if not scope.counters.is_empty() { text.add(", when {scope.turn()}") }
+  if not scope.counters.is_empty() { text.add(", when {turn_text(scope.counters)}") }
   place.mistake(text)
 }
 

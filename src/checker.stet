@@ -1,0 +1,22 @@
+// The whole check, from the files' bytes to the report. It uses no ports.
+import ./diagnosis
+import ./flat
+import ./library { Library }
+import ./parser
+import ./report
+import ./syntax { Definition }
+
+pub data File { name: Text, bytes: List<u8> }
+pub data Outcome { is_sound: Bool, report: Text }
+
+pub fn check(files: [File], model_name: Str? = none, is_brief: Bool = false) -> Outcome {
+  var definitions = List<Definition>()
+  for number, file in files { definitions.append(parser.parse(number, file.bytes)) }
+  library = Library.new(definitions)
+  model = flat.flatten(library, model_name)
+  found = diagnosis.diagnose(model.incidence())
+  Outcome {
+    is_sound: found is :sound(_),
+    report: report.write(model, found, files.map(file => file.name), is_brief),
+  }
+}

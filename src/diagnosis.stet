@@ -1,0 +1,27 @@
+// Decides whether a system can be solved, and either in what order or why not.
+import ./blocks { Block }
+import ./incidence { Incidence }
+import ./pairing { Pairing }
+import ./parts { Part }
+
+pub type Diagnosis = sound(Solution) | faulty(Faults)
+pub data Solution { pairs: Pairing, blocks: List<Block> }
+pub data Faults { overdetermined: List<Part>, underdetermined: List<Part> }
+
+pub fn diagnose(system: Incidence) -> Diagnosis {
+  claim if result is :sound(solution) {
+    solution.pairs.fits(system)
+      and solution.pairs.is_complete()
+      and blocks.is_solving_order(system, solution.pairs, solution.blocks)
+  }
+
+  pairs = pairing.largest(system)
+  if pairs.is_complete() {
+    return :sound(Solution { blocks: blocks.solving_order(system, pairs), pairs })
+  }
+
+  :faulty(Faults {
+    overdetermined: parts.overdetermined(system, pairs),
+    underdetermined: parts.underdetermined(system, pairs),
+  })
+}

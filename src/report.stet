@@ -1,0 +1,123 @@
+// Words a diagnosis in the author's own names. The verdict comes last, where a terminal leaves it
+// in view.
+import unicode
+import ./diagnosis { Diagnosis, Faults, Solution }
+import ./flat { Model }
+import ./parts { Part }
+import ./source { Place }
+import ./tree
+
+type Report { model: read Model, files: [Text], is_brief: Bool, text: Text = "" }
+
+fn equations(count: Int) -> Text { count.with_noun("equation", "equations") }
+fn unknowns(count: Int) -> Text { count.with_noun("unknown", "unknowns") }
+
+fn Report.line(edit self, line: Str) {
+  @text.add(line)
+  @text.push('\n')
+}
+
+fn Report.place_text(self, place: Place) -> Text { "({@files[place.file]}:{place.line})" }
+
+fn Report.model_name(self) -> Str { @model.tree.instances[tree.root].template.name.text }
+
+// For example, `cell[2].r.ohm: p.v - n.v = R * p.i  (parts.eqs:14)`.
+fn Report.equation_text(self, number: Size) -> Text {
+  equation = @model.equations[number]
+  path = @model.tree.instances[equation.instance].path
+  title = match equation.origin {
+    :written => [path, equation.label].filter(name => not name.is_empty()).join(".")
+    :connection => "connection"
+    :unconnected => "unconnected"
+  }
+
+  var text = if title.is_empty() { equation.text } else { "{title}: {equation.text}" }
+  if not equation.counters.is_empty() { text.add(", for {tree.turn_text(equation.counters)}") }
+  "{text}  {@place_text(equation.place)}"
+}
+
+fn Report.add_blocks(edit self, solution: Solution) {
+  names = List.filled_by(@model.unknowns.size, unknown => @model.unknown_name(unknown))
+  name_width = names.map(name => unicode.display_width(name)).max() else 0
+  number_width = "{solution.blocks.size}.".size
+  for at, block in solution.blocks {
+    var margin = "{at + 1}.".pad_start(number_width)
+    if block.size > 1 {
+      @line("{margin} Solve these {block.size.with_commas()} together:")
+      margin = "|".pad_start(number_width)
+    }
+
+    pairs = block.map(equation => {
+      (solution.pairs.column_of[equation] else panic("a sound model has every pair"), equation)
+    })
+
+    for (unknown, equation) in pairs.sorted() {
+      @line(
+        "{margin} {unicode.pad_end(names[unknown], name_width)}  from  {@equation_text(equation)}"
+      )
+    }
+  }
+
+  if not solution.blocks.is_empty() { @line("") }
+}
+
+fn Report.add_solution(edit self, solution: Solution) {
+  if not @is_brief { @add_blocks(solution) }
+  blocks = solution.blocks.size.with_noun("block", "blocks")
+  var verdict =
+    "{@model_name()} is structurally sound: {equations(@model.equations.size)} in {blocks}."
+  if solution.blocks.map(block => block.size).max() is some(largest) and largest > 1 {
+    verdict.add(" The largest has {equations(largest)}.")
+  }
+
+  @line(verdict)
+}
+
+fn Report.add_part(edit self, part: Part) {
+  surplus = part.equations.size - part.unknowns.size
+  heading = if surplus > 0 { "Overdetermined" } else { "Underdetermined" }
+  @line(
+    "{heading}: {equations(part.equations.size)} for {unknowns(part.unknowns.size)}, {imbalance(surplus)}."
+  )
+  if not @is_brief {
+    if not part.unknowns.is_empty() { @line("  Unknowns:") }
+    for unknown in part.unknowns { @line("    {@model.unknown_name(unknown)}") }
+    if not part.equations.is_empty() { @line("  Equations:") }
+    for equation in part.equations { @line("    {@equation_text(equation)}") }
+  }
+
+  @line("")
+}
+
+fn imbalance(surplus: Int) -> Text {
+  "{surplus.abs().with_commas()} too {if surplus > 0 { "many" } else { "few" }}"
+}
+
+fn Report.add_faults(edit self, faults: Faults) {
+  for part in faults.overdetermined { @add_part(part) }
+  for part in faults.underdetermined { @add_part(part) }
+
+  var counts = List<Text>()
+  for (count, word) in [
+    (faults.overdetermined.size, "over"),
+    (faults.underdetermined.size, "under"),
+  ] {
+    if count > 0 {
+      counts.push(count.with_noun("{word}determined part", "{word}determined parts"))
+    }
+  }
+
+  size = "{equations(@model.equations.size)} for {unknowns(@model.unknowns.size)}"
+  @line("{@model_name()} can't be solved: it has {size}, with {counts.join(" and ")}.")
+}
+
+// `files` has the names for places. A brief report lists no equations or unknowns.
+pub fn write(model: Model, found: Diagnosis, files: [Text], is_brief: Bool) -> Text {
+  var report = Report { model, files, is_brief }
+  match found {
+    :sound(solution) => report.add_solution(solution)
+    :faulty(faults) => report.add_faults(faults)
+  }
+
+  report.text
+}
