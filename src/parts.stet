@@ -7,6 +7,9 @@ import ./pairing { Pairing }
 // Both lists are in ascending order.
 pub data Part { equations: List<Size> = [], unknowns: List<Size> = [] }
 
+// How many more equations than unknowns it has.
+pub fn Part.surplus(self) -> Int { @equations.size - @unknowns.size }
+
 // Groups the rows in excess, and the columns that they mention, into parts that share no column.
 // The parts are in the order of their first rows.
 fn group(system: Incidence, distances: excess.Distances) -> List<Part> {

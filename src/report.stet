@@ -5,12 +5,19 @@ import ./diagnosis { Diagnosis, Faults, Solution }
 import ./flat { Model }
 import ./parts { Part }
 import ./source { Place }
+import ./suspects { Suspect }
 import ./tree
+
+const max_names_in_sentence = 4
 
 type Report { model: read Model, files: [Text], is_brief: Bool, text: Text = "" }
 
 fn equations(count: Int) -> Text { count.with_noun("equation", "equations") }
 fn unknowns(count: Int) -> Text { count.with_noun("unknown", "unknowns") }
+
+fn direction(surplus: Int) -> Text {
+  if surplus > 0 { "too many" } else { "too few" }
+}
 
 fn Report.line(edit self, line: Str) {
   @text.add(line)
@@ -73,11 +80,26 @@ fn Report.add_solution(edit self, solution: Solution) {
   @line(verdict)
 }
 
-fn Report.add_part(edit self, part: Part) {
-  surplus = part.equations.size - part.unknowns.size
+fn some_of(names: [Text]) -> Text {
+  if names.size <= max_names_in_sentence { return names.join(", ") }
+  shown = names[..max_names_in_sentence - 1]
+  "{shown.join(", ")} and {(names.size - shown.size).with_commas()} more"
+}
+
+fn Report.suspect_text(self, suspect: Suspect) -> Text {
+  instances = @model.tree.instances
+  name = instances[suspect.instances[0]].template.name
+  count = "{equations(suspect.surplus.abs())} {direction(suspect.surplus)}"
+  paths = some_of(suspect.instances.map(id => instances[id].path))
+  used_as = if paths.is_empty() { "" } else { " It's used here as {paths}." }
+  "Look at {name.text} {@place_text(name.place)}, which has {count} of its own.{used_as}"
+}
+
+fn Report.add_part(edit self, part: Part, surplus_of: [Int]) {
+  surplus = part.surplus()
   heading = if surplus > 0 { "Overdetermined" } else { "Underdetermined" }
   @line(
-    "{heading}: {equations(part.equations.size)} for {unknowns(part.unknowns.size)}, {imbalance(surplus)}."
+    "{heading}: {equations(part.equations.size)} for {unknowns(part.unknowns.size)}, {surplus.abs().with_commas()} {direction(surplus)}."
   )
   if not @is_brief {
     if not part.unknowns.is_empty() { @line("  Unknowns:") }
@@ -86,16 +108,14 @@ fn Report.add_part(edit self, part: Part) {
     for equation in part.equations { @line("    {@equation_text(equation)}") }
   }
 
+  for suspect in suspects.of(@model, surplus_of, part) { @line("  {@suspect_text(suspect)}") }
   @line("")
 }
 
-fn imbalance(surplus: Int) -> Text {
-  "{surplus.abs().with_commas()} too {if surplus > 0 { "many" } else { "few" }}"
-}
-
 fn Report.add_faults(edit self, faults: Faults) {
-  for part in faults.overdetermined { @add_part(part) }
-  for part in faults.underdetermined { @add_part(part) }
+  surplus_of = suspects.surpluses(@model)
+  for part in faults.overdetermined { @add_part(part, surplus_of) }
+  for part in faults.underdetermined { @add_part(part, surplus_of) }
 
   var counts = List<Text>()
   for (count, word) in [

@@ -1,0 +1,54 @@
+const parts: Str = embed "../examples/parts.eqs"
+const pack: Str = embed "../examples/pack.eqs"
+
+fn check_text(text: Str, is_brief: Bool = true) -> Outcome {
+  check([File { name: "m", bytes: text.bytes }], none, is_brief)
+}
+
+fn edited_pack(before: Str, after: Str) -> Text {
+  text = "{parts}{pack}"
+  expect text.count(before) == 1
+  check_text(text.replace(before, after)).report
+}
+
+test "a missing equation is traced to its component" {
+  expect edited_pack("ohm:", "//") == """
+    Underdetermined: 23 equations for 24 unknowns, 1 too few.
+      Look at Resistor (m:14), which has 1 equation too few of its own. It's used here as load.
+
+    Pack can't be solved: it has 43 equations for 44 unknowns, with 1 underdetermined part.
+
+    """
+}
+
+test "an input with no equation is traced to the model that should give it one" {
+  expect edited_pack("plate.inlet = 298;", "")
+    .contains("  Look at Pack (m:49), which has 1 equation too few of its own.\n\n")
+}
+
+test "a long list of instances is cut short" {
+  text = parts.replace("voltage:", "//") + pack.replace("n = 3", "n = 96")
+  expect check_text(text).report.contains("here as cell[1], cell[2], cell[3] and 93 more.\n")
+}
+
+test "losing or repeating any one equation of a part is blamed on that part alone" {
+  lines = parts.lines()
+  var model = ""
+  for at, line in lines {
+    if line.words().list() is ["model", name, ..] { model = name }
+    if not line.contains(" = ") or line.contains("parameter") { continue }
+    for (replacement, direction) in [("", "too few"), ("{line}{line}", "too many")] {
+      edited = [lines[..at].join("\n"), replacement, lines[at + 1..].join("\n"), pack].join("\n")
+      outcome = check_text(edited)
+      hints = outcome.report.lines().filter(each => each.contains("Look at"))
+      expect not outcome.is_sound and not hints.is_empty()
+      expect hints.all(hint => hint.contains("Look at {model} ") and hint.contains(direction))
+    }
+  }
+}
+
+test "components that are joined wrongly aren't blamed themselves" {
+  report = edited_pack("Ground ground;", "Ground ground, second; connect(ground.p, second.p);")
+  expect report.contains("1 overdetermined part and 1 underdetermined part")
+  expect not report.contains("Look at")
+}
