@@ -52,3 +52,19 @@ test "components that are joined wrongly aren't blamed themselves" {
   expect report.contains("1 overdetermined part and 1 underdetermined part")
   expect not report.contains("Look at")
 }
+
+test "states that are tied together are named, and explained" {
+  tied = `model A { unknown a, b, q; der(a) = q; der(b) = -q; a = b; }`
+  report = check_text(tied, is_brief: false).report
+  expect report.starts_with("""
+    Overdetermined: 1 equation for 0 unknowns, 1 too many.
+      Equations:
+        a = b  (m:1)
+      States, which count as known:
+        a
+        b
+
+    """)
+  expect report.contains("high index")
+  expect not check_text(tied.replace("a = b", "1 = 2")).report.contains("high index")
+}

@@ -12,7 +12,12 @@ import ./tree { Scope, Tree }
 pub data Unknown { variable: Size, is_state: Bool }
 
 // Neither list's order depends on the order of the source.
-pub data Model { tree: Tree, equations: List<Equation>, unknowns: List<Unknown> }
+pub data Model {
+  tree: Tree,
+  equations: List<Equation>,
+  unknowns: List<Unknown>,
+  unknown_of: List<Size?>,  // for each variable, unless it's given
+}
 
 // What one instance's statements come to, with their loops unrolled.
 type Unrolled { equations: List<Equation> = [], connects: List<List<End>> = [] }
@@ -121,7 +126,9 @@ pub fn flatten(library: Library, chosen: Str?) -> Model {
   }
 
   unknowns = unknowns_of(expanded, equations)
-  Model { tree: expanded, equations, unknowns }
+  var unknown_of: List<Size?> = List.filled(expanded.variables.size, none)
+  for number, unknown in unknowns { unknown_of[unknown.variable] = number }
+  Model { tree: expanded, equations, unknowns, unknown_of }
 }
 
 pub fn Model.unknown_name(self, number: Size) -> Text {
@@ -130,15 +137,27 @@ pub fn Model.unknown_name(self, number: Size) -> Text {
   if unknown.is_state { "der({name})" } else { name }
 }
 
+// The states whose values these equations mention, in order.
+pub fn Model.states_in(self, equations: [Size]) -> List<Text> {
+  var states = equations.flat_map(number => @equations[number].values).filter(id => {
+    @unknown_of[id] is some(unknown) and @unknowns[unknown].is_state
+  })
+
+  states.sort()
+  states.dedup()
+  states.map(id => @tree.variables[id].name)
+}
+
+// Whether a state's value is known, or can stand for its derivative. It can once a solver has
+// differentiated the equation.
+pub type States = known | differentiated
+
 // Which unknowns each equation mentions, by their positions in the two lists.
-pub fn Model.incidence(self) -> Incidence {
-  var column_of: List<Size?> = List.filled(@tree.variables.size, none)
-  for column, unknown in @unknowns { column_of[unknown.variable] = column }
+pub fn Model.incidence(self, states: States = :known) -> Incidence {
   rows = @equations.map(equation => {
-    values = equation.values
-      .filter_map(id => column_of[id])
-      .filter(column => not @unknowns[column].is_state)
-    var row = values + equation.derivatives.filter_map(id => column_of[id])
+    var row = equation.values.filter_map(id => @unknown_of[id])
+    if states == :known { row.retain(unknown => not @unknowns[unknown].is_state) }
+    row.append(equation.derivatives.filter_map(id => @unknown_of[id]))
     row.sort()
     row.dedup()
     row

@@ -95,6 +95,11 @@ fn Report.suspect_text(self, suspect: Suspect) -> Text {
   "Look at {name.text} {@place_text(name.place)}, which has {count} of its own.{used_as}"
 }
 
+fn Report.add_list(edit self, title: Str, items: [Text]) {
+  if not items.is_empty() { @line("  {title}:") }
+  for item in items { @line("    {item}") }
+}
+
 fn Report.add_part(edit self, part: Part, surplus_of: [Int]) {
   surplus = part.surplus()
   heading = if surplus > 0 { "Overdetermined" } else { "Underdetermined" }
@@ -102,10 +107,11 @@ fn Report.add_part(edit self, part: Part, surplus_of: [Int]) {
     "{heading}: {equations(part.equations.size)} for {unknowns(part.unknowns.size)}, {surplus.abs().with_commas()} {direction(surplus)}."
   )
   if not @is_brief {
-    if not part.unknowns.is_empty() { @line("  Unknowns:") }
-    for unknown in part.unknowns { @line("    {@model.unknown_name(unknown)}") }
-    if not part.equations.is_empty() { @line("  Equations:") }
-    for equation in part.equations { @line("    {@equation_text(equation)}") }
+    @add_list("Unknowns", part.unknowns.map(unknown => @model.unknown_name(unknown)))
+    @add_list("Equations", part.equations.map(equation => @equation_text(equation)))
+    if surplus > 0 {
+      @add_list("States, which count as known", @model.states_in(part.equations))
+    }
   }
 
   for suspect in suspects.of(@model, surplus_of, part) { @line("  {@suspect_text(suspect)}") }
@@ -116,6 +122,12 @@ fn Report.add_faults(edit self, faults: Faults) {
   surplus_of = suspects.surpluses(@model)
   for part in faults.overdetermined { @add_part(part, surplus_of) }
   for part in faults.underdetermined { @add_part(part, surplus_of) }
+  if suspects.has_high_index(@model) {
+    @line(
+      "This may be a model of high index, whose equations constrain its states. If so, no equation is"
+    )
+    @line("missing or spare, but it needs fewer states, or a solver that reduces the index.\n")
+  }
 
   var counts = List<Text>()
   for (count, word) in [
