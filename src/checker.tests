@@ -1,3 +1,5 @@
+import random
+
 const parts: Str = embed "../examples/parts.eqs"
 const pack: Str = embed "../examples/pack.eqs"
 
@@ -67,4 +69,77 @@ test "states that are tied together are named, and explained" {
     """)
   expect report.contains("high index")
   expect not check_text(tied.replace("a = b", "1 = 2")).report.contains("high index")
+}
+
+// Edits to a small, sound circuit.
+type PinNumber = Int where 0 <= it < 7
+type Edit = delete(u8) | repeat(u8) | join(PinNumber, PinNumber) | fix_voltage(PinNumber)
+type Edits = List<Edit> where it.size <= 3
+
+const pins: List<Text> = ["c.p", "c.n", "r[1].p", "r[1].n", "r[2].p", "r[2].n", "g.p"]
+
+// A model's equations are kept apart from its declarations, so that edits can leave those alone.
+data Draft { heading: Text, declarations: List<Text>, statements: List<Text> = [] }
+
+fn circuit() -> List<Draft> {
+  [
+    Draft { heading: "connector Pin", declarations: ["potential v;", "flow i;"] },
+    Draft { heading: "model Ground", declarations: ["Pin p;"], statements: ["p.v = 0;"] },
+    Draft {
+      heading: "model Resistor",
+      declarations: ["Pin p;", "Pin n;", "parameter R;"],
+      statements: ["ohm: p.v - n.v = R * p.i;", "p.i + n.i = 0;"],
+    },
+    Draft {
+      heading: "model Cell",
+      declarations: ["Pin p;", "Pin n;", "Resistor r;", "Resistor e;", "unknown soc;"],
+      statements: ["der(soc) = p.i;", "connect(p, r.p);", "connect(r.n, e.p);", "connect(e.n, n);"],
+    },
+    Draft {
+      heading: "model Circuit",
+      declarations: [
+        "Cell c;", "Resistor r[n];", "Ground g;", "parameter n = m;", "parameter m = 2;",
+      ],
+    },
+  ]
+}
+
+// Writes the edited circuit in the order that `seed` gives. It's all on one line, so that the
+// places in a report are the same for every order.
+fn circuit_text(edits: Edits, seed: Int) -> Text {
+  var drafts = circuit(), rng = random.new(seed)
+  var joins: List<List<Int>> = [[0, 2], [2, 4], [1, 3, 5], [6, 5]]
+  for change in edits {
+    match change {
+      :delete(n) | :repeat(n) => {
+        edit statements = drafts[1 + n % 3].statements
+        if statements.is_empty() { continue }
+        at = Int(n) / 3 % statements.size
+        if change is :delete(_) { statements.remove(at) } else { statements.push(statements[at]) }
+      }
+      :join(one, other) => if one != other { joins.push([one, other]) }
+      :fix_voltage(pin) => drafts[4].statements.push("{pins[pin]}.v = 1;")
+    }
+  }
+
+  for edit ends in joins {
+    rng.shuffle(edit ends)
+    drafts[4].statements.push("connect({ends.map(pin => pins[pin]).join(", ")});")
+  }
+
+  rng.shuffle(edit drafts)
+  var text = ""
+  for draft in drafts {
+    var body = draft.declarations + draft.statements
+    rng.shuffle(edit body)
+    text.add("{draft.heading} \{ {body.join(" ")} } ")
+  }
+
+  text
+}
+
+test "reordering the source never changes the report" (edits: Edits, seed: Int) {
+  outcome = check_text(circuit_text(edits, 0), is_brief: false)
+  expect outcome == check_text(circuit_text(edits, seed), is_brief: false)
+  if edits.is_empty() { expect outcome.is_sound }
 }
