@@ -4,9 +4,14 @@
 import ./incidence { Incidence }
 import ./pairing { Pairing }
 
-// For each row in excess, how many rows must change partners to leave it unpaired. It's none for
-// the other rows.
+// For each row in excess, a number of changes of partner that would leave it unpaired. It's none
+// for the other rows.
 pub type Distances = List<Size?>
+
+// Whether a marked row is paired with this column.
+pub spec fn is_held(pairs: Pairing, distances: [Size?], column: Int) -> Bool {
+  pairs.row_of[column] is some(holder) and distances[holder] is not none
+}
 
 // Whether the marked rows include the unpaired ones, and hold every column that they mention.
 pub spec fn is_closed(system: Incidence, pairs: Pairing, distances: [Size?]) -> Bool {
@@ -14,26 +19,62 @@ pub spec fn is_closed(system: Incidence, pairs: Pairing, distances: [Size?]) -> 
     if distances[row] is none {
       pairs.column_of[row] is not none
     } else {
-      every column in system.rows[row] {
-        pairs.row_of[column] is some(holder) and distances[holder] is not none
+      every column in system.rows[row] { is_held(pairs, distances, column) }
+    }
+  }
+}
+
+// Whether each marked row is unpaired, or could hand its column to a marked row that's nearer to an
+// unpaired one.
+pub spec fn is_reached(system: Incidence, pairs: Pairing, distances: [Size?]) -> Bool {
+  every row in 0..system.rows.size {
+    if distances[row] is some(distance) and pairs.column_of[row] is some(column) {
+      any rival in 0..system.rows.size {
+        distances[rival] is some(nearer) and nearer < distance and system.rows[rival].has(column)
       }
     }
   }
 }
 
-// Whether a row that's nearer to an unpaired one than `distance` mentions this column.
-pub spec fn is_wanted(system: Incidence, distances: [Size?], column: Int, distance: Int) -> Bool {
-  any rival in 0..system.rows.size {
-    distances[rival] is some(nearer) and nearer < distance and system.rows[rival].has(column)
-  }
+// Whether just the rows in excess are marked.
+pub spec fn is_excess(system: Incidence, pairs: Pairing, distances: [Size?]) -> Bool {
+  is_closed(system, pairs, distances) and is_reached(system, pairs, distances)
 }
 
-// Whether just the rows in excess are marked. None is missing, and each is unpaired, or could hand
-// its column to a row that's nearer to an unpaired one.
-pub spec fn is_excess(system: Incidence, pairs: Pairing, distances: [Size?]) -> Bool {
-  is_closed(system, pairs, distances) and every row in 0..system.rows.size {
-    if distances[row] is some(distance) and pairs.column_of[row] is some(column) {
-      is_wanted(system, distances, column, distance)
+// Marks the rows that hold this row's columns, and leaves those that are new waiting for their
+// turn.
+fn mark_holders(
+  system: Incidence,
+  pairs: Pairing,
+  row: Size,
+  edit distances: Distances,
+  edit waiting: List<Size>,
+) {
+  proved require pairs.fits(system) and distances.size == system.rows.size
+  proved require is_reached(system, pairs, distances)
+  claim distances.size == system.rows.size and is_reached(system, pairs, distances)
+  claim every column in system.rows[row] { is_held(pairs, distances, column) }
+  claim every other in old waiting { waiting.has(other) }
+  claim every other in 0..distances.size {
+    distances[other] == (old distances)[other]
+      or ((old distances)[other] is none and waiting.has(other))
+  }
+
+  distance = distances[row] else panic("a waiting row is marked")
+  for at, column in system.rows[row] {
+    invariant distances.size == system.rows.size and distances[row] == distance
+    invariant is_reached(system, pairs, distances)
+    invariant every done in 0..at { is_held(pairs, distances, system.rows[row][done]) }
+    invariant every other in old waiting { waiting.has(other) }
+    invariant every other in 0..distances.size {
+      distances[other] == (old distances)[other]
+        or ((old distances)[other] is none and waiting.has(other))
+    }
+
+    holder = pairs.row_of[column] else panic("the pairing isn't a largest one")
+    if distances[holder] is none {
+      distances[holder] = distance + 1
+      waiting.push(holder)
     }
   }
 }
@@ -41,29 +82,35 @@ pub spec fn is_excess(system: Incidence, pairs: Pairing, distances: [Size?]) -> 
 // `pairs` has to be a largest pairing. The search would find out if it weren't, and panic.
 pub fn find(system: Incidence, pairs: Pairing) -> Distances {
   proved require pairs.fits(system)
-  tested claim is_excess(system, pairs, result)
+  claim is_excess(system, pairs, result)
 
-  var distances: Distances = List.filled(system.rows.size, none), queue = List<Size>()
+  var distances: Distances = List.filled(system.rows.size, none), waiting = List<Size>()
   for row, partner in pairs.column_of {
+    invariant distances.size == system.rows.size
+    invariant every other in 0..distances.size {
+      (distances[other] is not none) == (other < row and pairs.column_of[other] is none)
+    }
+
+    invariant every other in 0..distances.size { distances[other] is none or waiting.has(other) }
+
     if partner is none {
       distances[row] = 0
-      queue.push(row)
+      waiting.push(row)
     }
   }
 
-  var next = 0
-  while next < queue.size {
-    row = queue[next]
-    distance = distances[row] else panic("a row is marked as it's queued")
-    for column in system.rows[row] {
-      holder = pairs.row_of[column] else panic("the pairing isn't a largest one")
-      if distances[holder] is none {
-        distances[holder] = distance + 1
-        queue.push(holder)
+  while waiting.pop() is some(row) {
+    invariant distances.size == system.rows.size and is_reached(system, pairs, distances)
+    invariant every other in 0..distances.size {
+      if distances[other] is none {
+        pairs.column_of[other] is not none
+      } else {
+        waiting.has(other)
+          or every column in system.rows[other] { is_held(pairs, distances, column) }
       }
     }
 
-    next += 1
+    mark_holders(system, pairs, row, edit distances, edit waiting)
   }
 
   distances
