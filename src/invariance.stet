@@ -164,3 +164,62 @@ pub proof fn same_rows_are_marked(
     1 << 57,
   )
 }
+
+pub proof fn transposes_are_reordered(
+  a: Incidence,
+  b: Incidence,
+  a_flipped: Incidence,
+  b_flipped: Incidence,
+  rows: Shuffle,
+  columns: Shuffle,
+) {
+  require is_reordered(a, b, rows, columns),
+    a_flipped.is_transpose_of(a),
+    b_flipped.is_transpose_of(b)
+  claim is_reordered(a_flipped, b_flipped, columns, rows)
+}
+
+// If some pairing leaves no row out, then nor does a largest one.
+pub proof fn every_row_is_paired(
+  a: Incidence,
+  a_pairs: Pairing,
+  marks: [Size?],
+  b: Incidence,
+  b_pairs: Pairing,
+  rows: Shuffle,
+  columns: Shuffle,
+) {
+  require is_reordered(a, b, rows, columns), is_closed(a, a_pairs, marks), b_pairs.fits(b)
+  require not b_pairs.column_of.has(none)
+  claim not a_pairs.column_of.has(none)
+
+  count_pairs(a, a_pairs, marks, b, b_pairs, rows, columns)
+  pigeonhole(range_list(0, b.rows.size), row => row, paired_rows(b_pairs))
+  pigeonhole_in_range(paired_rows(a_pairs), row => row, 0, a.rows.size)
+}
+
+// A system has a complete pairing only if it's square, and then pairing every row is enough.
+pub proof fn every_column_is_paired(pairs: Pairing, complete: Pairing) {
+  require pairs.column_of.size == complete.column_of.size, pairs.row_of.size == complete.row_of.size
+  require not pairs.column_of.has(none), not complete.row_of.has(none)
+  claim not pairs.row_of.has(none)
+
+  row_count = pairs.column_of.size
+  column_count = pairs.row_of.size
+  pigeonhole_in_range(
+    range_list(0, column_count),
+    column => partner(complete.row_of, column),
+    0,
+    row_count,
+  )
+  pigeonhole_in_range(
+    range_list(0, row_count),
+    row => partner(pairs.column_of, row),
+    0,
+    column_count,
+  )
+}
+
+spec fn partner(partners: [Size?], at: Int) -> Int {
+  if 0 <= at < partners.size { partners[at] else -1 } else { -1 }
+}

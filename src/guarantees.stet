@@ -1,0 +1,80 @@
+// What's promised of `diagnose`, beyond its own claim. These compare it with other pairings, and
+// with itself on a reordered system. None of this is ever run.
+import ./diagnosis { diagnose }
+import ./excess
+import ./incidence { Incidence }
+import ./invariance { Shuffle, is_reordered }
+import ./pairing { Pairing }
+import ./parts { has_equation, has_unknown }
+
+// However a system is reordered, the same equations are overdetermined, and the same unknowns are
+// underdetermined.
+pub proof fn reordering_keeps_the_faults(
+  a: Incidence,
+  b: Incidence,
+  rows: Shuffle,
+  columns: Shuffle,
+) {
+  require is_reordered(a, b, rows, columns)
+  claim if diagnose(a) returns :faulty(in_a) and diagnose(b) returns :faulty(in_b) {
+    every equation in 0..a.rows.size {
+      has_equation(in_a.overdetermined, equation)
+        == has_equation(in_b.overdetermined, rows.to[equation])
+    }
+  }
+
+  claim if diagnose(a) returns :faulty(in_a) and diagnose(b) returns :faulty(in_b) {
+    every unknown in 0..a.column_count {
+      has_unknown(in_a.underdetermined, unknown)
+        == has_unknown(in_b.underdetermined, columns.to[unknown])
+    }
+  }
+
+  if diagnose(a) returns :faulty(_) and diagnose(b) returns :faulty(_) {
+    a_pairs = pairing.largest(a)
+    b_pairs = pairing.largest(b)
+    invariance.same_rows_are_marked(
+      a,
+      a_pairs,
+      excess.find(a, a_pairs),
+      b,
+      b_pairs,
+      excess.find(b, b_pairs),
+      rows,
+      columns,
+    )
+    a_flipped = a.transposed()
+    b_flipped = b.transposed()
+    invariance.transposes_are_reordered(a, b, a_flipped, b_flipped, rows, columns)
+    invariance.same_rows_are_marked(
+      a_flipped,
+      a_pairs.transposed(),
+      excess.find(a_flipped, a_pairs.transposed()),
+      b_flipped,
+      b_pairs.transposed(),
+      excess.find(b_flipped, b_pairs.transposed()),
+      columns,
+      rows,
+    )
+  }
+}
+
+// If there's any way to pair up all of the equations and unknowns, in any order, the system isn't
+// called faulty. One that's called sound comes with such a pairing, so the verdict is always right.
+pub proof fn a_sound_system_is_never_blamed(
+  a: Incidence,
+  b: Incidence,
+  b_pairs: Pairing,
+  rows: Shuffle,
+  columns: Shuffle,
+) {
+  require is_reordered(a, b, rows, columns), b_pairs.fits(b)
+  require not b_pairs.column_of.has(none), not b_pairs.row_of.has(none)
+  claim if diagnose(a) returns found { found is :sound(_) }
+
+  if diagnose(a) returns :faulty(_) {
+    a_pairs = pairing.largest(a)
+    invariance.every_row_is_paired(a, a_pairs, excess.find(a, a_pairs), b, b_pairs, rows, columns)
+    invariance.every_column_is_paired(a_pairs, b_pairs)
+  }
+}
