@@ -61,16 +61,7 @@ fn mark_holders(
   }
 
   distance = distances[row] else panic("a waiting row is marked")
-  for at, column in system.rows[row] {
-    invariant distances.size == system.rows.size and distances[row] == distance
-    invariant is_reached(system, pairs, distances)
-    invariant every done in 0..at { is_held(pairs, distances, system.rows[row][done]) }
-    invariant every other in old waiting { waiting.has(other) }
-    invariant every other in 0..distances.size {
-      distances[other] == (old distances)[other]
-        or ((old distances)[other] is none and waiting.has(other))
-    }
-
+  for column in system.rows[row] {
     holder = pairs.row_of[column] else panic("the pairing isn't a largest one")
     if distances[holder] is none {
       distances[holder] = distance + 1
@@ -86,11 +77,6 @@ pub fn find(system: Incidence, pairs: Pairing) -> Distances {
 
   var distances: Distances = List.filled(system.rows.size, none), waiting = List<Size>()
   for row, partner in pairs.column_of {
-    invariant distances.size == system.rows.size
-    invariant every other in 0..distances.size {
-      (distances[other] is not none) == (other < row and pairs.column_of[other] is none)
-    }
-
     invariant every other in 0..distances.size { distances[other] is none or waiting.has(other) }
 
     if partner is none {
@@ -100,7 +86,6 @@ pub fn find(system: Incidence, pairs: Pairing) -> Distances {
   }
 
   while waiting.pop() is some(row) {
-    invariant distances.size == system.rows.size and is_reached(system, pairs, distances)
     invariant every other in 0..distances.size {
       if distances[other] is none {
         pairs.column_of[other] is not none

@@ -31,7 +31,6 @@ pub fn Incidence.transposed(self) -> Incidence {
 
   var rows_of = List.filled(@column_count, List<Size>())
   for row in 0..@rows.size {
-    invariant rows_of.size == @column_count
     invariant every column in 0..@column_count {
       every other in rows_of[column] { other < row and @rows[other].has(column) }
     }
@@ -40,20 +39,7 @@ pub fn Incidence.transposed(self) -> Incidence {
       every column in @rows[other] { rows_of[column].has(other) }
     }
 
-    for at, mentioned in @rows[row] {
-      invariant rows_of.size == @column_count
-      invariant every column in 0..@column_count {
-        every other in rows_of[column] { other <= row and @rows[other].has(column) }
-      }
-
-      invariant every other in 0..row {
-        every column in @rows[other] { rows_of[column].has(other) }
-      }
-
-      invariant every done in 0..at { rows_of[@rows[row][done]].has(row) }
-
-      rows_of[mentioned].push(row)
-    }
+    for mentioned in @rows[row] { rows_of[mentioned].push(row) }
   }
 
   Incidence { rows: rows_of, column_count: @rows.size }

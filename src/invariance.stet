@@ -147,8 +147,6 @@ pub proof fn same_rows_are_marked(
     is_excess(b, b_pairs, b_marks)
   claim every row in 0..a.rows.size { (a_marks[row] is none) == (b_marks[rows.to[row]] is none) }
 
-  prove is_reordered(b, a, rows.inverse(), columns.inverse())
-
   count_pairs(a, a_pairs, a_marks, b, b_pairs, rows, columns)
   count_pairs(b, b_pairs, b_marks, a, a_pairs, rows.inverse(), columns.inverse())
   marks_carry_over(a, a_pairs, a_marks, b, b_pairs, b_marks, rows, columns, 1 << 57)
@@ -195,7 +193,6 @@ pub proof fn every_row_is_paired(
 
   count_pairs(a, a_pairs, marks, b, b_pairs, rows, columns)
   pigeonhole(range_list(0, b.rows.size), row => row, paired_rows(b_pairs))
-  pigeonhole_in_range(paired_rows(a_pairs), row => row, 0, a.rows.size)
 }
 
 // A system has a complete pairing only if it's square, and then pairing every row is enough.

@@ -99,18 +99,12 @@ pub fn largest(incidence: Incidence) -> Pairing {
 
   var has_grown = true, is_backward = false
   while has_grown {
-    invariant pairing.fits(incidence)
-
     has_grown = false
     var is_seen = List.filled(incidence.rows.size, false)
     for start in 0..incidence.rows.size {
-      invariant pairing.fits(incidence)
-
       if pairing.column_of[start] is not none { continue }
       moves = pairing.find_moves(incidence, start, is_backward, edit is_seen)
       for move in moves {
-        invariant pairing.fits(incidence)
-
         pairing.pair(incidence, move.row, move.position)
         has_grown = true
       }

@@ -41,7 +41,6 @@ fn number_parts(system: Incidence, distances: excess.Distances) -> Numbering {
 
   var numbers = Map<Size, Size>(), of_row: List<Size?> = List.filled(distances.size, none)
   for row, distance in distances {
-    invariant of_row.size == distances.size
     invariant every other in 0..distances.size {
       (of_row[other] is none) == (other >= row or distances[other] is none)
     }
@@ -84,10 +83,6 @@ fn group(system: Incidence, distances: excess.Distances) -> List<Part> {
     equations: rows[part],
     unknowns: columns[part],
   })
-
-  prove every row in 0..distances.size {
-    if numbering.of_row[row] is some(part) { parts[part].equations.has(row) }
-  }
 
   parts
 }
