@@ -12,3 +12,20 @@
 5. No block depends on an unknown that's solved in a later block, and every equation is in exactly one block.
 6. Equations share a block only if they must be solved together.
 7. Joining connectors gives each junction just the equations that it needs, however I spell the connections.
+
+## Other rules that a user would notice
+- An equation mentions everything in both branches of an `if`, and in its condition, even if that's constant. Nothing is simplified, so `0 * x` mentions `x`.
+- `der` takes one variable. For a second derivative, declare another unknown for the first.
+- The checked model's own inputs count as known, and its own connectors as open on the outside.
+- A junction's potentials are each set equal to those of one connector: the first by name and index, with the model's own before its components'.
+- A part is a connected piece of the overdetermined or underdetermined equations and unknowns. An underdetermined one includes all that depends on what's missing. A faulty model gets no solving order.
+- "Look at" names each model that touches a part and whose own count is off in the same direction. A model answers for its unknowns and its connectors' potentials, and for its components' inputs and flows. It's a hint: a model that supplies an equation for a component's `unknown`, and not an `input`, makes both counts look off.
+- A model of high index, such as two capacitors in parallel, is reported as faulty, with a note that says so. Its index isn't reduced.
+- Within a block, the pairing that's shown is one of several, and means nothing more.
+- Only the first mistake in the source is reported. Names are checked in every model, but sizes and indexes only in the one that's expanded.
+- A declaration can use only its own model's parameters. A parameter is a single number, a setting applies to every element of an array, and a connector holds no arrays.
+- `3.0` and `7 / 2` aren't whole numbers. `div` rounds down, and `mod` has its divisor's sign. A range whose end is below its start is empty.
+- Connecting a connector to itself is a mistake, and so is a model that contains itself. Repeating a connection or a label isn't.
+- Names are compared after Unicode composition (NFC), and case matters.
+- Expressions and loops can each nest 500 deep, which keeps them within the stack. An array can have 2^30 elements, but memory is likely to run out first, which exits with 102.
+- A closed output pipe ends the program quietly with 141.
