@@ -143,3 +143,12 @@ test "reordering the source never changes the report" (edits: Edits, seed: Int) 
   expect outcome == check_text(circuit_text(edits, seed), is_brief: false)
   if edits.is_empty() { expect outcome.is_sound }
 }
+
+test "a component can be checked alone, with its connectors open" {
+  files = [File { name: "m", bytes: parts.bytes }]
+  expect check(files, "CoolingPlate").is_sound
+
+  // A cell's voltages float until it's grounded, but that's no fault of its own.
+  cell = check(files, "Cell")
+  expect not cell.is_sound and not cell.report.contains("Look at")
+}

@@ -89,8 +89,11 @@ fn Lexer.skip_token(edit self) -> Kind {
 // all text is composed here, and names can be compared byte by byte from then on.
 fn decode(file: Size, bytes: [u8]) -> Text {
   text = bytes.utf8() else {
-    line = (bytes.split('\n').list().find_where(each => each.utf8() is none) else 0) + 1
-    fail Place { file, line, column: 1 }.mistake("this line isn't UTF-8; save the file as UTF-8")
+    lines = bytes.split('\n').list()
+    bad = lines.find_where(line => line.utf8() is none) else panic("no character spans two lines")
+    fail Place { file, line: bad + 1, column: 1 }.mistake(
+      "this line isn't UTF-8; save the file as UTF-8"
+    )
   }
 
   unicode.nfc(text.trim_prefix("\u{feff}").replace("\r\n", "\n").replace("\r", "\n"))

@@ -17,6 +17,7 @@ fn mistake_in(body: Str) -> Text {
 }
 
 test mistake_in {
+  `x = sqrt(tanh(atan2(x, 1)));`     => "no mistake"
   `x = ocv(c[1].p.v) * sin(pi * time) + der(y[m.cell.n]);` => "no mistake"
   `for k in 1:n { connect(p, c[k].p); y[k] = sum(y[j] for j in k:n); }` => "no mistake"
   `unknown time; der(time) = 1;`     => "no mistake"

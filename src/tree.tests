@@ -30,9 +30,10 @@ fn mistake_in(body: Str) -> Text {
 }
 
 test mistake_in {
-  `unknown x[-1];`             => "2:11 an array can't have -1 elements"
-  `unknown x[2 ^ 20, 2 ^ 20];` => "2:19 an array can't have over 1,073,741,824 elements"
-  `unknown x[n]; parameter n;` => "2:11 this can't be worked out as a whole number"
-  `unknown x[3 / 2];`          => "2:11 this can't be worked out as a whole number"
-  `Row r(n = 1.5);`            => "4:55 this can't be worked out as a whole number, in r"
+  `unknown x[if 1 < 2 then 1 else 2];` => "2:11 this can't be worked out as a whole number"
+  `unknown x[-1];`                     => "2:11 an array can't have -1 elements"
+  `unknown x[2 ^ 20, 2 ^ 20];`         => "2:19 an array can't have over 1,073,741,824 elements"
+  `unknown x[n]; parameter n;`         => "2:11 this can't be worked out as a whole number"
+  `unknown x[3 / 2];`                  => "2:11 this can't be worked out as a whole number"
+  `Row r(n = 1.5);`                    => "4:55 this can't be worked out as a whole number, in r"
 }

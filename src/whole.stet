@@ -39,6 +39,7 @@ test apply {
 }
 
 test call {
+  "div", [1, 0]            => none
   "div", [-7, 2]           => -4
   "mod", [-1, 4]           => 3
   "mod", [1, 0]            => none
