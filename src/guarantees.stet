@@ -6,6 +6,7 @@ import ./incidence { Incidence }
 import ./invariance { Shuffle, is_reordered }
 import ./pairing { Pairing }
 import ./parts { has_equation, has_unknown }
+import ./spares
 
 // However a system is reordered, the same equations are overdetermined, and the same unknowns are
 // underdetermined.
@@ -33,7 +34,7 @@ pub proof fn reordering_keeps_the_faults(
   if diagnose(a) returns :faulty(_) and diagnose(b) returns :faulty(_) {
     a_pairs = pairing.largest(a)
     b_pairs = pairing.largest(b)
-    invariance.same_rows_are_marked(
+    spares.same_equations_are_spare(
       a,
       a_pairs,
       excess.find(a, a_pairs),
@@ -46,7 +47,9 @@ pub proof fn reordering_keeps_the_faults(
     a_flipped = a.transposed()
     b_flipped = b.transposed()
     invariance.transposes_are_reordered(a, b, a_flipped, b_flipped, rows, columns)
-    invariance.same_rows_are_marked(
+    spares.spare_unknowns_are_spare_rows(a, a_flipped)
+    spares.spare_unknowns_are_spare_rows(b, b_flipped)
+    spares.same_equations_are_spare(
       a_flipped,
       a_pairs.transposed(),
       excess.find(a_flipped, a_pairs.transposed()),

@@ -14,6 +14,10 @@ pub spec fn Shuffle.is_of(self, size: Int) -> Bool {
     and every n in 0..size { 0 <= @back[n] < size and @to[@back[n]] == n }
 }
 
+pub spec fn Shuffle.unchanged(size: Int) -> Shuffle {
+  Shuffle { to: range_list(0, size), back: range_list(0, size) }
+}
+
 pub spec fn Shuffle.inverse(self) -> Shuffle { Shuffle { to: @back, back: @to } }
 
 // Whether `b` is `a` with its rows and columns reordered.
@@ -31,7 +35,7 @@ pub spec fn is_reordered(a: Incidence, b: Incidence, rows: Shuffle, columns: Shu
 }
 
 pub spec fn paired_rows(pairs: Pairing) -> [Int] {
-  claim result.all_distinct(row => row)
+  claim result.all_distinct(row => row) and result.size == pairs.pair_count()
   claim every row in result {
     0 <= row < pairs.column_of.size and pairs.column_of[row] is not none
   }
@@ -64,7 +68,7 @@ spec fn counterpart(
 
 // König's argument: the marks show that no pairing is larger. One that's as large has to pair
 // every unmarked row, and give each of the marked rows' columns to a marked row.
-proof fn count_pairs(
+pub proof fn count_pairs(
   a: Incidence,
   a_pairs: Pairing,
   marks: [Size?],
@@ -217,6 +221,6 @@ pub proof fn every_column_is_paired(pairs: Pairing, complete: Pairing) {
   )
 }
 
-spec fn partner(partners: [Size?], at: Int) -> Int {
+pub spec fn partner(partners: [Size?], at: Int) -> Int {
   if 0 <= at < partners.size { partners[at] else -1 } else { -1 }
 }

@@ -19,6 +19,27 @@ pub spec fn Pairing.fits(self, incidence: Incidence) -> Bool {
     }
 }
 
+pub spec fn Pairing.pair_count(self) -> Int { @column_of.count(column => column is not none) }
+
+// Whether no other pairing of these rows and columns has more pairs.
+pub spec fn Pairing.is_largest(self, incidence: Incidence) -> Bool {
+  @fits(incidence) and every other: Pairing {
+    if other.fits(incidence) { other.pair_count() <= @pair_count() }
+  }
+}
+
+// The pairing in which a paired row has handed its column to an unpaired one.
+pub spec fn Pairing.handed_over(self, giver: Size, taker: Size, column: Size) -> Pairing {
+  require giver < @column_of.size, @column_of[giver] == column
+  require taker < @column_of.size, @column_of[taker] is none
+  claim result.pair_count() == @pair_count()
+
+  Pairing {
+    column_of: @column_of.with_item_at(giver, none).with_item_at(taker, column),
+    row_of: @row_of.with_item_at(column, taker),
+  }
+}
+
 // Whether every row and every column has a partner.
 pub fn Pairing.is_complete(self) -> Bool {
   claim result == (not @column_of.has(none) and not @row_of.has(none))

@@ -3,6 +3,7 @@ import graph
 import ./excess
 import ./incidence { Incidence }
 import ./pairing { Pairing }
+import ./spares { is_spare_equation, is_spare_unknown }
 
 // Both lists are in ascending order.
 pub data Part { equations: List<Size> = [], unknowns: List<Size> = [] }
@@ -90,18 +91,25 @@ fn group(system: Incidence, distances: excess.Distances) -> List<Part> {
 // The parts with more equations than unknowns. `pairs` has to be a largest pairing.
 pub fn overdetermined(system: Incidence, pairs: Pairing) -> List<Part> {
   proved require pairs.fits(system)
+  claim pairs.is_largest(system)
+  claim every row in 0..system.rows.size {
+    has_equation(result, row) == is_spare_equation(system, row)
+  }
 
-  group(system, excess.find(system, pairs))
+  distances = excess.find(system, pairs)
+  proof spares.marks_are_the_spare_equations(system, pairs, distances)
+  group(system, distances)
 }
 
 // The parts with fewer equations than unknowns. `pairs` has to be a largest pairing.
 pub fn underdetermined(system: Incidence, pairs: Pairing) -> List<Part> {
   proved require pairs.fits(system)
   claim every column in 0..system.column_count {
-    has_unknown(result, column)
-      == has_equation(overdetermined(system.transposed(), pairs.transposed()), column)
+    has_unknown(result, column) == is_spare_unknown(system, column)
   }
 
-  overdetermined(system.transposed(), pairs.transposed())
+  flipped = system.transposed()
+  proof spares.spare_unknowns_are_spare_rows(system, flipped)
+  overdetermined(flipped, pairs.transposed())
     .map(part => Part { equations: part.unknowns, unknowns: part.equations })
 }

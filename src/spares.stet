@@ -1,0 +1,172 @@
+// Says which equations and unknowns could be spared, with no mention of how they're searched for,
+// and proves that the search marks just those. None of this is ever run.
+import ./excess { is_closed, is_excess }
+import ./incidence { Incidence }
+import ./invariance { Shuffle, is_reordered, paired_rows, partner }
+import ./pairing { Pairing }
+
+// Whether as many pairs as possible can be made without this equation.
+pub spec fn is_spare_equation(system: Incidence, equation: Int) -> Bool {
+  opaque
+
+  0 <= equation < system.rows.size and any pairs: Pairing {
+    pairs.is_largest(system) and pairs.column_of[equation] is none
+  }
+}
+
+// Whether as many pairs as possible can be made without this unknown.
+pub spec fn is_spare_unknown(system: Incidence, unknown: Int) -> Bool {
+  opaque
+
+  0 <= unknown < system.column_count
+    and any pairs: Pairing { pairs.is_largest(system) and pairs.row_of[unknown] is none }
+}
+
+// What `count_pairs` says of two pairings of the same system.
+proof fn compare(system: Incidence, pairs: Pairing, marks: [Size?], other: Pairing) {
+  require is_closed(system, pairs, marks), other.fits(system)
+  claim other.pair_count() <= pairs.pair_count()
+  claim if other.pair_count() == pairs.pair_count() {
+    every row in 0..system.rows.size { marks[row] is not none or other.column_of[row] is not none }
+  }
+
+  rows = Shuffle.unchanged(system.rows.size)
+  columns = Shuffle.unchanged(system.column_count)
+  invariance.count_pairs(system, pairs, marks, system, other, rows, columns)
+}
+
+// Whether `other` is as large as `pairs` and leaves this marked row out, with no change of partner
+// for the rows that are further from an unpaired one.
+spec fn leaves_out(
+  system: Incidence,
+  pairs: Pairing,
+  marks: [Size?],
+  row: Int,
+  other: Pairing,
+) -> Bool {
+  require is_closed(system, pairs, marks), 0 <= row < marks.size
+
+  other.fits(system)
+    and other.pair_count() == pairs.pair_count()
+    and other.column_of[row] is none
+    and every further in 0..marks.size {
+      if partner(marks, further) > partner(marks, row) {
+        other.column_of[further] == pairs.column_of[further]
+      }
+    }
+}
+
+// By induction on its distance, a marked row can be left out: first leave out a nearer row that
+// mentions its column, and then hand the column to that row.
+proof fn can_be_left_out(system: Incidence, pairs: Pairing, marks: [Size?], row: Size) {
+  require is_excess(system, pairs, marks), row < marks.size, marks[row] is not none
+  decreases partner(marks, row)
+  claim any other: Pairing { leaves_out(system, pairs, marks, row, other) }
+
+  if pairs.column_of[row] is some(column) {
+    prove every rival in 0..marks.size {
+      if 0 <= partner(marks, rival) < partner(marks, row) and system.rows[rival].has(column) {
+        any other: Pairing { leaves_out(system, pairs, marks, row, other) }
+      }
+    } by {
+      can_be_left_out(system, pairs, marks, rival)
+      prove every nearer: Pairing {
+        if leaves_out(system, pairs, marks, rival, nearer) {
+          leaves_out(system, pairs, marks, row, nearer.handed_over(row, rival, column))
+        }
+      }
+    }
+  } else {
+    prove leaves_out(system, pairs, marks, row, pairs)
+  }
+}
+
+pub proof fn marks_are_the_spare_equations(system: Incidence, pairs: Pairing, marks: [Size?]) {
+  require is_excess(system, pairs, marks)
+  claim pairs.is_largest(system)
+  claim every row in 0..system.rows.size {
+    (marks[row] is not none) == is_spare_equation(system, row)
+  }
+
+  prove every other: Pairing {
+    if other.fits(system) { other.pair_count() <= pairs.pair_count() }
+  } by {
+    compare(system, pairs, marks, other)
+  }
+
+  prove every other: Pairing {
+    if other.is_largest(system) {
+      every row in 0..marks.size { marks[row] is not none or other.column_of[row] is not none }
+    }
+  } by {
+    compare(system, pairs, marks, other)
+  }
+
+  prove every row in 0..marks.size {
+    if marks[row] is not none { is_spare_equation(system, row) }
+  } by {
+    can_be_left_out(system, pairs, marks, row)
+  }
+}
+
+pub proof fn same_equations_are_spare(
+  a: Incidence,
+  a_pairs: Pairing,
+  a_marks: [Size?],
+  b: Incidence,
+  b_pairs: Pairing,
+  b_marks: [Size?],
+  rows: Shuffle,
+  columns: Shuffle,
+) {
+  require is_reordered(a, b, rows, columns),
+    is_excess(a, a_pairs, a_marks),
+    is_excess(b, b_pairs, b_marks)
+  claim every row in 0..a.rows.size {
+    is_spare_equation(a, row) == is_spare_equation(b, rows.to[row])
+  }
+
+  marks_are_the_spare_equations(a, a_pairs, a_marks)
+  marks_are_the_spare_equations(b, b_pairs, b_marks)
+  invariance.same_rows_are_marked(a, a_pairs, a_marks, b, b_pairs, b_marks, rows, columns)
+}
+
+proof fn transposing_keeps_the_count(pairs: Pairing) {
+  claim pairs.transposed().pair_count() == pairs.pair_count()
+
+  flipped = pairs.transposed()
+  pigeonhole(paired_rows(pairs), row => partner(pairs.column_of, row), paired_rows(flipped))
+  pigeonhole(paired_rows(flipped), column => partner(pairs.row_of, column), paired_rows(pairs))
+}
+
+proof fn transposing_keeps_it_largest(system: Incidence, flipped: Incidence, pairs: Pairing) {
+  require flipped.is_transpose_of(system), pairs.is_largest(system)
+  claim pairs.transposed().is_largest(flipped)
+
+  transposing_keeps_the_count(pairs)
+  prove every other: Pairing {
+    if other.fits(flipped) { other.pair_count() <= pairs.pair_count() }
+  } by {
+    transposing_keeps_the_count(other)
+    prove other.transposed().fits(system)
+  }
+}
+
+pub proof fn spare_unknowns_are_spare_rows(system: Incidence, flipped: Incidence) {
+  require flipped.is_transpose_of(system)
+  claim every column in 0..system.column_count {
+    is_spare_unknown(system, column) == is_spare_equation(flipped, column)
+  }
+
+  prove every pairs: Pairing {
+    if pairs.is_largest(system) { pairs.transposed().is_largest(flipped) }
+  } by {
+    transposing_keeps_it_largest(system, flipped, pairs)
+  }
+
+  prove every pairs: Pairing {
+    if pairs.is_largest(flipped) { pairs.transposed().is_largest(system) }
+  } by {
+    transposing_keeps_it_largest(flipped, system, pairs)
+  }
+}
