@@ -2,8 +2,8 @@
 import ./blocks { Block }
 import ./incidence { Incidence }
 import ./pairing { Pairing }
-import ./parts { Part, has_equation, has_unknown }
-import ./spares { is_spare_equation, is_spare_unknown }
+import ./parts { Part }
+import ./pieces { are_overdetermined, are_underdetermined }
 
 pub type Diagnosis = sound(Solution) | faulty(Faults)
 pub data Solution { pairs: Pairing, blocks: List<Block> }
@@ -16,15 +16,10 @@ pub fn diagnose(system: Incidence) -> Diagnosis {
       and blocks.is_solving_order(system, solution.pairs, solution.blocks)
   }
 
-  // The parts have exactly the equations that could be the spare ones, and exactly the unknowns
-  // that could be left without an equation.
   claim if result is :faulty(faults) {
-    every equation in 0..system.rows.size {
-      has_equation(faults.overdetermined, equation) == is_spare_equation(system, equation)
-    }
-      and every unknown in 0..system.column_count {
-        has_unknown(faults.underdetermined, unknown) == is_spare_unknown(system, unknown)
-      }
+    are_overdetermined(system, faults.overdetermined)
+      and are_underdetermined(system, faults.underdetermined)
+      and faults.overdetermined.size + faults.underdetermined.size > 0
   }
 
   pairs = pairing.largest(system)

@@ -5,7 +5,7 @@ import ./excess
 import ./incidence { Incidence }
 import ./invariance { Shuffle, is_reordered }
 import ./pairing { Pairing }
-import ./parts { has_equation, has_unknown }
+import ./pieces { has_equation, has_unknown }
 import ./spares
 
 // However a system is reordered, the same equations are overdetermined, and the same unknowns are

@@ -15,6 +15,17 @@ pub fn Incidence.new(take rows: List<List<Size>>, column_count: Size) -> Inciden
   Incidence { rows, column_count }
 }
 
+pub spec fn Incidence.mentions(self, row: Int, column: Int) -> Bool {
+  0 <= row < @rows.size and @rows[row].has(column)
+}
+
+// Whether these rows or columns are below `limit`, in ascending order and with no repeats.
+pub spec fn is_ascending(numbers: [Size], limit: Int) -> Bool {
+  every later in 0..numbers.size {
+    numbers[later] < limit and every earlier in 0..later { numbers[earlier] < numbers[later] }
+  }
+}
+
 // Whether `other` is this system with its rows and columns exchanged.
 pub spec fn Incidence.is_transpose_of(self, other: Incidence) -> Bool {
   @rows.size == other.column_count
