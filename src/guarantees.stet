@@ -6,6 +6,7 @@ import ./incidence { Incidence }
 import ./invariance { Shuffle, is_reordered }
 import ./pairing { Pairing }
 import ./pieces { has_equation, has_unknown }
+import ./same_parts { are_same_parts }
 import ./spares
 
 // However a system is reordered, the same equations are overdetermined, and the same unknowns are
@@ -59,6 +60,45 @@ pub proof fn reordering_keeps_the_faults(
       columns,
       rows,
     )
+  }
+}
+
+// However a system is reordered, it has the same parts, and each lists the same equations and
+// unknowns.
+pub proof fn reordering_keeps_the_parts(
+  a: Incidence,
+  b: Incidence,
+  rows: Shuffle,
+  columns: Shuffle,
+) {
+  require is_reordered(a, b, rows, columns)
+  claim if diagnose(a) returns :faulty(in_a) and diagnose(b) returns :faulty(in_b) {
+    are_same_parts(in_a.overdetermined, in_b.overdetermined, rows, columns)
+      and are_same_parts(in_a.underdetermined, in_b.underdetermined, rows, columns)
+  }
+
+  if diagnose(a) returns :faulty(in_a) and diagnose(b) returns :faulty(in_b) {
+    reordering_keeps_the_faults(a, b, rows, columns)
+    same_parts.overdetermined_parts_match(
+      a, in_a.overdetermined, b, in_b.overdetermined, rows, columns,
+    )
+    same_parts.underdetermined_parts_match(
+      a, in_a.underdetermined, b, in_b.underdetermined, rows, columns,
+    )
+  }
+}
+
+// Nothing is said both to have too many equations and to have too few.
+pub proof fn no_part_is_blamed_both_ways(system: Incidence) {
+  claim if diagnose(system) returns :faulty(faults) {
+    every over in faults.overdetermined {
+      every under in faults.underdetermined { pieces.are_apart(over, under) }
+    }
+  }
+
+  if diagnose(system) returns :faulty(_) {
+    pairs = pairing.largest(system)
+    spares.spare_equations_mention_no_spare_unknown(system, pairs, excess.find(system, pairs))
   }
 }
 

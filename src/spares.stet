@@ -30,6 +30,12 @@ proof fn compare(system: Incidence, pairs: Pairing, marks: [Size?], other: Pairi
     every row in 0..system.rows.size { marks[row] is not none or other.column_of[row] is not none }
   }
 
+  claim if other.pair_count() == pairs.pair_count() {
+    every row in 0..system.rows.size {
+      marks[row] is none or every column in system.rows[row] { other.row_of[column] is not none }
+    }
+  }
+
   rows = Shuffle.unchanged(system.rows.size)
   columns = Shuffle.unchanged(system.column_count)
   invariance.count_pairs(system, pairs, marks, system, other, rows, columns)
@@ -106,6 +112,30 @@ pub proof fn marks_are_the_spare_equations(system: Incidence, pairs: Pairing, ma
     if marks[row] is not none { is_spare_equation(system, row) }
   } by {
     can_be_left_out(system, pairs, marks, row)
+  }
+}
+
+pub proof fn spare_equations_mention_no_spare_unknown(
+  system: Incidence,
+  pairs: Pairing,
+  marks: [Size?],
+) {
+  require is_excess(system, pairs, marks)
+  claim every row in 0..system.rows.size {
+    if is_spare_equation(system, row) {
+      every column in system.rows[row] { not is_spare_unknown(system, column) }
+    }
+  }
+
+  marks_are_the_spare_equations(system, pairs, marks)
+  prove every other: Pairing {
+    if other.is_largest(system) {
+      every row in 0..marks.size {
+        marks[row] is none or every column in system.rows[row] { other.row_of[column] is not none }
+      }
+    }
+  } by {
+    compare(system, pairs, marks, other)
   }
 }
 
