@@ -1,20 +1,16 @@
 // Puts a sound system's equations in a solving order, in blocks that must be solved together.
-import graph
-import ./incidence { Incidence }
+import ./cycles { Schedule, depends_on }
+import ./incidence { Incidence, is_ascending }
 import ./pairing { Pairing }
 
 // A block's equations, in ascending order. It's solved for the unknowns that they're paired with.
 pub type Block = List<Size>
 
-// Whether one equation mentions the unknown that another is paired with.
-pub spec fn depends_on(system: Incidence, pairs: Pairing, equation: Int, other: Int) -> Bool {
-  pairs.column_of[other] is some(unknown) and system.rows[equation].has(unknown)
-}
-
-// Whether every equation is in exactly one block, and depends on nothing in a later one.
+// Whether every equation is listed exactly once, and depends on nothing in a later block. No block
+// is empty.
 pub spec fn is_solving_order(system: Incidence, pairs: Pairing, blocks: [Block]) -> Bool {
   every block in blocks {
-    every equation in block { equation < system.rows.size }
+    not block.is_empty() and is_ascending(block, system.rows.size)
   }
     and every equation in 0..system.rows.size {
       any block in blocks { block.has(equation) }
@@ -30,19 +26,22 @@ pub spec fn is_solving_order(system: Incidence, pairs: Pairing, blocks: [Block])
     }
 }
 
-// Whether an equation's block number is never below that of an equation which it depends on.
-fn is_ordered(system: Incidence, pairs: Pairing, block_of: [u32]) -> Bool {
-  every equation in 0..system.rows.size {
-    system.rows[equation].all(unknown => {
-      pairs.row_of[unknown] is some(other) and block_of[other] <= block_of[equation]
-    })
+// Whether every workable schedule solves each block's equations at the same time.
+pub spec fn are_inseparable(system: Incidence, pairs: Pairing, blocks: [Block]) -> Bool {
+  every schedule: Schedule {
+    if schedule.is_workable(system, pairs) {
+      every block in blocks {
+        every equation in block { schedule.times.get(equation) == schedule.times.get(block[0]) }
+      }
+    }
   }
 }
 
-fn collect(block_of: [u32], block_count: Size) -> List<Block> {
+fn collect(block_of: [Size], block_count: Size) -> List<Block> {
   claim result.size == block_count
   claim every number in 0..block_count {
-    every equation in result[number] { equation < block_of.size and block_of[equation] == number }
+    is_ascending(result[number], block_of.size)
+      and every equation in result[number] { block_of[equation] == number }
   }
 
   claim every equation in 0..block_of.size {
@@ -50,23 +49,20 @@ fn collect(block_of: [u32], block_count: Size) -> List<Block> {
   }
 
   var blocks = List.filled(block_count, Block())
-  for equation, number in block_of { blocks[number].push(equation) }
+  for equation, number in block_of {
+    invariant every each in 0..block_count { is_ascending(blocks[each], equation) }
+
+    blocks[number].push(equation)
+  }
+
   blocks
 }
 
 // `pairs` has to leave no unknown unpaired.
 pub fn solving_order(system: Incidence, pairs: Pairing) -> List<Block> {
   proved require pairs.fits(system)
-  claim is_solving_order(system, pairs, result)
+  claim is_solving_order(system, pairs, result) and are_inseparable(system, pairs, result)
 
-  needs = graph.Graph.of(system.rows, (edges, unknowns) => {
-    for unknown in unknowns {
-      edges.add(pairs.row_of[unknown] else panic("an unknown has no equation"))
-    }
-  })
-
-  // The library's components are only tested, so their order is checked here.
-  components = needs.strongly_connected_components()
-  if not is_ordered(system, pairs, components.labels) { panic("a block depends on a later one") }
-  collect(components.labels, components.count)
+  numbering = cycles.number_blocks(system, pairs)
+  collect(numbering.block_of, numbering.block_count)
 }

@@ -38,3 +38,15 @@ test "a loop comes after what it needs, and before what needs it" {
   system = Incidence.new([[3, 1], [1, 2], [0, 1, 2], [0]], 4)
   expect solving_order(system, pairing.largest(system)) == [[3], [1, 2], [0]]
 }
+
+test "a very long chain is solved from its far end, and as one block if it's closed into a ring" {
+  size = 100_000
+  var rows = List.filled_by(size, row => copy [Size(row), Size(min(row + 1, size - 1))][..])
+  chain = Incidence.new(rows, size)
+  expect solving_order(chain, pairing.largest(chain))
+    == List.filled_by(size, at => copy [Size(size - 1 - at)][..])
+
+  rows[size - 1].push(0)
+  ring = Incidence.new(rows, size)
+  expect solving_order(ring, pairing.largest(ring)) == [List.filled_by(size, row => Size(row))]
+}

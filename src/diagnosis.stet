@@ -14,6 +14,7 @@ pub fn diagnose(system: Incidence) -> Diagnosis {
     solution.pairs.fits(system)
       and solution.pairs.is_complete()
       and blocks.is_solving_order(system, solution.pairs, solution.blocks)
+      and blocks.are_inseparable(system, solution.pairs, solution.blocks)
   }
 
   claim if result is :faulty(faults) {

@@ -4,7 +4,7 @@ import ./source { Place }
 import ./syntax { Expr, Member, Range, Reference, Role }
 import ./whole
 
-// This is the most nodes that the graph library takes.
+// This is far more than fits in memory, and keeps the product of an array's sizes in range.
 const max_array_size = 1 << 30
 
 // What a reference stands for. An array's elements have consecutive numbers.
