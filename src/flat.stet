@@ -12,11 +12,35 @@ import ./tree { Scope, Tree }
 pub data Unknown { variable: Size, is_state: Bool }
 
 // Neither list's order depends on the order of the source.
-pub data Model {
-  tree: Tree,
-  equations: List<Equation>,
-  unknowns: List<Unknown>,
+pub type Model {
+  pub readonly tree: Tree,
+  pub readonly equations: List<Equation>,
+  pub readonly unknowns: List<Unknown>,
   unknown_of: List<Size?>,  // for each variable, unless it's given
+}
+  // Each variable stands for one unknown, unless it's one of the checked model's own inputs.
+  claim @unknown_of.size == @tree.variables.size
+  claim every id in 0..@unknown_of.size {
+    match @unknown_of[id] {
+      some(number) => number < @unknowns.size and @unknowns[number].variable == id
+      none => is_root_input(@tree, id)
+    }
+  }
+  claim every number, unknown in @unknowns {
+    unknown.variable < @unknown_of.size
+      and @unknown_of[unknown.variable] == number
+      and not is_root_input(@tree, unknown.variable)
+  }
+  // It's a state just if some equation mentions its derivative.
+  claim every unknown in @unknowns {
+    unknown.is_state == any equation in @equations { equation.derivatives.has(unknown.variable) }
+  }
+
+spec fn is_root_input(tree: Tree, id: Int) -> Bool {
+  tree.variables.get(id) is some(variable)
+    and variable.role == :input
+    and tree.instances.get(variable.instance) is some(holder)
+    and holder.parent is none
 }
 
 // What one instance's statements come to, with their loops unrolled.
@@ -95,21 +119,48 @@ fn equations_of(tree: Tree, instance: Size) -> List<Equation> {
   unrolled.equations + junctions.equations(tree, instance, unrolled.connects)
 }
 
-fn unknowns_of(tree: Tree, equations: [Equation]) -> List<Unknown> {
-  var is_state = List.filled(tree.variables.size, false), unknowns = List<Unknown>()
+// For each variable, whether one of these equations mentions its derivative.
+fn find_states(variable_count: Size, equations: [Equation]) -> List<Bool> {
+  claim result.size == variable_count
+  claim every id in 0..variable_count {
+    result[id] == any equation in equations { equation.derivatives.has(id) }
+  }
+
+  var is_state = List.filled(variable_count, false)
   for equation in equations {
     for id in equation.derivatives { is_state[id] = true }
   }
 
+  is_state
+}
+
+fn Model.new(take tree: Tree, take equations: List<Equation>) -> Model {
+  is_state = find_states(tree.variables.size, equations)
+  var unknowns = List<Unknown>(), unknown_of: List<Size?> = List.filled(tree.variables.size, none)
   for id, variable in tree.variables {
+    invariant every other in 0..id {
+      match unknown_of[other] {
+        some(number) => number < unknowns.size and unknowns[number].variable == other
+        none => is_root_input(tree, other)
+      }
+    }
+
+    invariant every number, unknown in unknowns {
+      unknown.variable < id
+        and unknown_of[unknown.variable] == number
+        and not is_root_input(tree, unknown.variable)
+        and unknown.is_state == is_state[unknown.variable]
+    }
+
     // The root's inputs are supplied by whoever runs the model.
     is_given = variable.role == :input and tree.instances[variable.instance].parent is none
     if not is_given {
+      unknown_of[id] = unknowns.size
       unknowns.push(Unknown { variable: id, is_state: is_state[id] })
     }
   }
 
-  unknowns
+  Model { tree, equations, unknowns, unknown_of }
 }
 
 // Expands the model that's chosen, or else the only one that no other uses.
@@ -125,10 +176,7 @@ pub fn flatten(library: Library, chosen: Str?) -> Model {
     }
   }
 
-  unknowns = unknowns_of(expanded, equations)
-  var unknown_of: List<Size?> = List.filled(expanded.variables.size, none)
-  for number, unknown in unknowns { unknown_of[unknown.variable] = number }
-  Model { tree: expanded, equations, unknowns, unknown_of }
+  Model.new(expanded, equations)
 }
 
 pub fn Model.unknown_name(self, number: Size) -> Text {
@@ -139,29 +187,62 @@ pub fn Model.unknown_name(self, number: Size) -> Text {
 
 // The states whose values these equations mention, in order.
 pub fn Model.states_in(self, equations: [Size]) -> List<Text> {
-  var states = equations.flat_map(number => @equations[number].values).filter(id => {
+  states = equations.flat_map(number => @equations[number].values).filter(id => {
     @unknown_of[id] is some(unknown) and @unknowns[unknown].is_state
   })
 
-  states.sort()
-  states.dedup()
-  states.map(id => @tree.variables[id].name)
+  sorted_without_repeats(states).map(id => @tree.variables[id].name)
 }
 
 // Whether a state's value is known, or can stand for its derivative. It can once a solver has
 // differentiated the equation.
 pub type States = known | differentiated
 
+// Whether an equation has an unknown in it. For a state, that's its derivative and not its value.
+pub spec fn is_mentioned(equation: Equation, unknown: Unknown, states: States) -> Bool {
+  if unknown.is_state and states == :known {
+    equation.derivatives.has(unknown.variable)
+  } else {
+    equation.values.has(unknown.variable) or equation.derivatives.has(unknown.variable)
+  }
+}
+
+// The unknowns that stand for these variables.
+fn Model.unknowns_for(self, variables: [Size]) -> List<Size> {
+  claim every number in result { number < @unknowns.size }
+  claim every number, unknown in @unknowns { result.has(number) == variables.has(unknown.variable) }
+
+  variables.filter_map(id => @unknown_of[id])
+}
+
+fn sorted_without_repeats(take numbers: List<Size>) -> List<Size> {
+  claim every number in result { (old numbers).has(number) }
+  claim every number in old numbers { result.has(number) }
+
+  numbers.sort()
+  numbers.dedup()
+  numbers
+}
+
+fn Model.row(self, equation: Equation, states: States) -> List<Size> {
+  claim every number, unknown in @unknowns {
+    result.has(number) == is_mentioned(equation, unknown, states)
+  }
+
+  var row = @unknowns_for(equation.values)
+  if states == :known { row.retain(unknown => not @unknowns[unknown].is_state) }
+  row.append(@unknowns_for(equation.derivatives))
+  sorted_without_repeats(row)
+}
+
 // Which unknowns each equation mentions, by their positions in the two lists.
 pub fn Model.incidence(self, states: States = :known) -> Incidence {
-  rows = @equations.map(equation => {
-    var row = equation.values.filter_map(id => @unknown_of[id])
-    if states == :known { row.retain(unknown => not @unknowns[unknown].is_state) }
-    row.append(equation.derivatives.filter_map(id => @unknown_of[id]))
-    row.sort()
-    row.dedup()
-    row
-  })
+  claim result.rows.size == @equations.size and result.column_count == @unknowns.size
+  claim every row, equation in @equations {
+    every column, unknown in @unknowns {
+      result.rows[row].has(column) == is_mentioned(equation, unknown, states)
+    }
+  }
 
-  Incidence.new(rows, @unknowns.size)
+  Incidence.new(@equations.map(equation => @row(equation, states)), @unknowns.size)
 }
