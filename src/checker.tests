@@ -1,4 +1,6 @@
 import random
+import ./drafts { FlawCount }
+import ./spelling
 
 const parts: Str = embed "../examples/parts.eqs"
 const pack: Str = embed "../examples/pack.eqs"
@@ -142,6 +144,45 @@ test "reordering the source never changes the report" (edits: Edits, seed: Int) 
   outcome = check_text(circuit_text(edits, 0), is_brief: false)
   expect outcome == check_text(circuit_text(edits, seed), is_brief: false)
   if edits.is_empty() { expect outcome.is_sound }
+}
+
+fn check_draft(models: [drafts.Model], order: Int) -> Outcome {
+  check(spelling.files(models, order), "Pack")
+}
+
+fn without_places(report: Str) -> List<Text> { report.lines().map(spelling.without_place) }
+
+test "reordering a model's files, loops and connects changes only the places in its report" (
+  seed: Int,
+  flaw_count: FlawCount,
+  order: Int,
+) {
+  models = drafts.draw(seed, flaw_count)
+  one = check_draft(models, seed)
+  other = check_draft(models, order)
+  expect one.is_sound == other.is_sound
+  expect without_places(one.report) == without_places(other.report)
+}
+
+// If they didn't, the tests that use them could pass and show little.
+test "drafts get every kind of report" {
+  reports = List.filled_by(40, seed => check_draft(drafts.draw(seed, seed % 5), seed).report)
+  for phrase in [
+    "structurally sound",
+    "Solve these",
+    "overdetermined parts",
+    "underdetermined parts",
+    "States,",
+    "Look at",
+    "connection: ",
+    "unconnected: ",
+    "sum(",
+    "der(",
+    ", k1 = ",
+    "(file2:",
+  ] {
+    expect reports.count(report => report.contains(phrase)) >= 3
+  }
 }
 
 test "a component can be checked alone, with its connectors open" {
