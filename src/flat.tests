@@ -1,5 +1,8 @@
+import ./drafts { FlawCount }
+import ./expansion
 import ./mistakes { mistake_of }
 import ./parser
+import ./spelling
 
 const parts = """
   connector Pin \{ potential v; flow i; }
@@ -49,6 +52,33 @@ test "equations are numbered alike in any order" {
   second = `for k in 2:3 { x[k] = 0; }`
   expect mentions(each("unknown x[3]; {first} {second}", "{second} {first} unknown x[3];"))
     == "x[1]; x[2]; x[3]"
+}
+
+test "the table holds just the unknowns that each equation mentions" (
+  seed: Int,
+  flaw_count: FlawCount,
+) {
+  models = drafts.draw(seed, flaw_count)
+  files = spelling.files(models, seed)
+  library = Library.new(files.flat_map(file => parser.parse(0, file.bytes)))
+  model = flatten(library, "Pack")
+  system = model.incidence()
+  unknowns = List.filled_by(system.column_count, column => model.unknown_name(column))
+  rows = List.filled_by(system.rows.size, row => {
+    found = model.equations[row]
+    named = system.rows[row].map(column => unknowns[column]).sorted()
+    "{model.tree.instances[found.instance].path}: {found.text} {found.counters} {named}"
+  })
+
+  plain = expansion.expand(models)
+  plain_mentions = plain.mentions()
+  plain_rows = List.filled_by(plain.equations.size, row => {
+    expected = plain.equations[row]
+    "{expected.path}: {expected.text} {expected.counters} {plain_mentions[row]}"
+  })
+
+  expect unknowns.sorted() == plain.unknowns().sorted()
+  expect rows.sorted() == plain_rows.sorted()
 }
 
 fn mistake_in(body: Str) -> Text {
