@@ -1,0 +1,239 @@
+// Reads the reports on generated models back, and compares them with a plain expansion of each
+// model. The blocks and parts to expect come from `diagnose`, whose answers are proved.
+import ./checker { File }
+import ./drafts { FlawCount }
+import ./expansion { Expansion }
+import ./incidence { Incidence }
+import ./spelling
+
+// How a report shows an equation, apart from its place.
+fn wording(equation: expansion.Equation) -> Text {
+  title = match equation.origin {
+    :written("") => if equation.path.is_empty() { "" } else { "{equation.path}: " }
+    :written(label) => if equation.path.is_empty() {
+      "{label}: "
+    } else {
+      "{equation.path}.{label}: "
+    }
+    :connection => "connection: "
+    :unconnected => "unconnected: "
+  }
+
+  turn = equation.counters.map(((name, value)) => "{name} = {value}").join(", ")
+  "{title}{equation.text}{if turn.is_empty() { "" } else { ", for {turn}" }}"
+}
+
+// A generated model, and what its report has to say.
+type Case {
+  files: List<File>,
+  plain: Expansion,
+  unknowns: List<Text>,
+  wordings: List<Text>,
+  mentions: List<List<Text>>,
+}
+
+fn Case.new(seed: Int, flaw_count: FlawCount) -> Case {
+  models = drafts.draw(seed, flaw_count)
+  plain = expansion.expand(models)
+  Case {
+    files: spelling.files(models, seed),
+    unknowns: plain.unknowns(),
+    wordings: plain.equations.map(wording),
+    mentions: plain.mentions(),
+    plain,
+  }
+}
+
+fn Case.system(self) -> Incidence {
+  rows = @mentions.map(
+    names => names.map(name => Size(@unknowns.find(name) else panic("no such unknown")))
+  )
+  Incidence.new(rows, @unknowns.size)
+}
+
+// The line of the source that a line of the report points to.
+fn Case.source_line(self, shown: Str) -> Text {
+  place = (shown.cut_text("(file").1 else panic("it has no place")).cut(')').0
+  [some(file), some(line)] = place.split(':').map(part => part.to_int()) else panic("bad place")
+  @files[file].bytes.utf8_lossy().lines()[line - 1]
+}
+
+// Finds the equation that's shown, and checks that its place is where it comes from.
+fn Case.read_equation(self, shown: Str) -> Size {
+  row = @wordings.find(spelling.without_place(shown))
+    else panic("there's no such equation: {shown}")
+  equation = @plain.equations[row]
+  line = @source_line(shown)
+  match equation.origin {
+    :written("") => expect line == "{equation.text};"
+    :written(label) => expect line == "{label}: {equation.text};"
+    :connection => expect line.starts_with("connect(")
+    // It's the declaration of the component whose connector is open, or of the root's connector.
+    :unconnected => {
+      within = if equation.path.is_empty() { 0 } else { equation.path.size + 1 }
+      expect first_name(line.cut(' ').1 else "") == first_name(equation.text[within..])
+    }
+  }
+
+  row
+}
+
+const after_name = ascii_set(".[(;")
+
+fn first_name(text: Str) -> Text { text[..text.find_in(after_name) else text.size] }
+
+fn count_of(count: Int, noun: Str) -> Text { count.with_noun(noun, "{noun}s") }
+
+data ShownBlock { heading: Text? = none, unknowns: List<Text> = [], rows: List<Size> = [] }
+
+fn Case.read_blocks(self, lines: [Str]) -> List<ShownBlock> {
+  var blocks = List<ShownBlock>()
+  for line in lines {
+    (margin, some(rest)) = line.trim_start().cut(' ') else panic("a line has no margin")
+    if margin != "|" {
+      blocks.push(ShownBlock {})
+      expect margin == "{blocks.size}."
+    }
+
+    edit block = blocks[blocks.size - 1]
+    if rest.cut_text("  from  ") is (unknown, some(equation)) {
+      block.unknowns.push(unknown.trim_end())
+      block.rows.push(@read_equation(equation))
+    } else {
+      block.heading = rest
+    }
+  }
+
+  blocks
+}
+
+fn Case.check_solution(self, report: Str, solution: Solution) {
+  lines = report.lines()
+  blocks = @read_blocks(lines[..lines.size - 2])
+
+  // Following the report from the top solves for each unknown once, from what's known by then.
+  var solved = Set<Text>()
+  for block in blocks {
+    solved.extend(block.unknowns)
+    for at, row in block.rows {
+      expect @mentions[row].has(block.unknowns[at])
+      expect @mentions[row].all(name => solved.has(name))
+    }
+
+    size = block.rows.size
+    expect block.heading
+      == if size == 1 { none } else { "Solve these {size.with_commas()} together:" }
+  }
+
+  expect blocks.flat_map(block => block.unknowns).sorted() == @unknowns.sorted()
+  expect blocks.map(block => @sorted_wordings(block.rows)).sorted()
+    == solution.blocks.map(block => @sorted_wordings(block)).sorted()
+
+  largest = blocks.map(block => block.rows.size).max() else 0
+  ending = if largest > 1 { " The largest has {count_of(largest, "equation")}." } else { "" }
+  totals = "{count_of(@wordings.size, "equation")} in {count_of(blocks.size, "block")}"
+  expect lines.last_items(2) == ["", "Pack is structurally sound: {totals}.{ending}"]
+}
+
+fn Case.sorted_wordings(self, rows: [Size]) -> List<Text> {
+  rows.map(row => @wordings[row]).sorted()
+}
+
+// A part's heading, and then a line for each thing that it lists, in alphabetical order.
+type ShownPart = List<Text>
+
+fn Case.read_part(self, paragraph: Str) -> ShownPart {
+  lines = paragraph.lines()
+  var title = "", items = List<Text>()
+  for line in lines[1..] {
+    if line.strip_prefix("  Look at ") is some(hint) {
+      expect @source_line(line) == "model {hint.cut(' ').0} \{"
+    } else if line.strip_prefix("    ") is some(item) {
+      items.push(
+        "{title} {if title == "Equations:" { @wordings[@read_equation(item)] } else { item }}"
+      )
+    } else {
+      title = line.trim()
+    }
+  }
+
+  items.sort()
+  items.insert(0, lines[0])
+  items
+}
+
+fn Case.expected_part(self, part: Part, is_over: Bool) -> ShownPart {
+  var items = part.unknowns.map(column => "Unknowns: {@unknowns[column]}")
+    + part.equations.map(row => "Equations: {@wordings[row]}")
+  for name in part.equations.flat_map(row => @plain.equations[row].values) {
+    if is_over and @unknowns.has("der({name})") {
+      items.push_unique("States, which count as known: {name}")
+    }
+  }
+
+  (rows, columns) = (part.equations.size, part.unknowns.size)
+  sizes = "{count_of(rows, "equation")} for {count_of(columns, "unknown")}"
+  items.sort()
+  items.insert(
+    0,
+    if is_over {
+      "Overdetermined: {sizes}, {(rows - columns).with_commas()} too many."
+    } else {
+      "Underdetermined: {sizes}, {(columns - rows).with_commas()} too few."
+    },
+  )
+
+  items
+}
+
+fn Case.check_faults(self, report: Str, faults: Faults) {
+  paragraphs = report.split_text("\n\n").filter(text => not text.starts_with("This may be"))
+  shown = paragraphs[..paragraphs.size - 1].map(paragraph => @read_part(paragraph))
+  over = faults.overdetermined.map(part => @expected_part(part, is_over: true))
+  under = faults.underdetermined.map(part => @expected_part(part, is_over: false))
+  expect shown.sorted() == (over + under).sorted()
+
+  counts = [
+    count_of(over.size, "overdetermined part"),
+    count_of(under.size, "underdetermined part"),
+  ]
+  found = counts.filter(text => not text.starts_with("0 ")).join(" and ")
+  sizes = "{count_of(@wordings.size, "equation")} for {count_of(@unknowns.size, "unknown")}"
+  expect paragraphs[paragraphs.size - 1] == "Pack can't be solved: it has {sizes}, with {found}.\n"
+}
+
+fn check_report(seed: Int, flaw_count: FlawCount) {
+  case = Case.new(seed, flaw_count)
+  outcome = checker.check(case.files, "Pack")
+  expected = diagnosis.diagnose(case.system())
+  expect outcome.is_sound == (expected is :sound(_))
+  match expected {
+    :sound(solution) => case.check_solution(outcome.report, solution)
+    :faulty(faults) => case.check_faults(outcome.report, faults)
+  }
+}
+
+test "the report shows the pairs and blocks that were found, under the right names" (seed: Int) {
+  check_report(seed, 0)
+}
+
+test "the report shows the parts that were found, under the right names" (
+  seed: Int,
+  flaw_count: FlawCount,
+) {
+  check_report(seed, flaw_count)
+}
+
+test "a brief report leaves out the lists and nothing else" (seed: Int, flaw_count: FlawCount) {
+  files = spelling.files(drafts.draw(seed, flaw_count), seed)
+  full = checker.check(files, "Pack")
+  brief = checker.check(files, "Pack", is_brief: true)
+  lines = full.report.lines()
+  expect brief.is_sound == full.is_sound
+  expect brief.report.lines()
+    == if full.is_sound {
+      copy lines.last_items(1)
+    } else {
+      lines.filter(line => not line.starts_with("  ") or line.starts_with("  Look at "))
+    }
+}
