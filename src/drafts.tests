@@ -48,6 +48,7 @@ const formulas: List<Text> = [
   "# * #",
   "(# - 2 / #)",
   "(#) ^ (#)",
+  "(# + # - # + # + #)",
   "exp(#)",
   "curve(#, #)",
   "(if # > 0 and not # then # else #)",
@@ -109,7 +110,7 @@ fn Author.term(edit self, counters: [Text], depth: Int) -> Term {
     return :sum(range, [@term(counters + [range.counter], depth - 1)])
   }
 
-  text = if choice < 80 { "R" } else { @pick(formulas) }
+  text = if choice < 70 { "R" } else { @pick(formulas) }
   :formula(text, List.filled_by(text.count("#"), _ => @term(counters, depth - 1)))
 }
 

@@ -1,3 +1,4 @@
+import random
 import ./plain
 
 fn check_pairing(system: Incidence) {
@@ -22,4 +23,18 @@ test "the last row can make a very long chain of rows change partners" {
   for row in 0..size - 1 { rows.push([row, row + 1]) }
   rows.push([0])
   expect largest(Incidence.new(rows, size)).column_of.all(column => column is not none)
+}
+
+// These take many rounds, which small systems never do.
+test "a complete pairing is found when it's hidden among other mentions" (seed: Int) {
+  size = 300
+  var rng = random.new(seed), hidden = List.filled_by(size, column => Size(column))
+  rng.shuffle(edit hidden)
+  rows = hidden.map(column => {
+    var row = List.filled_by(rng.below(4), _ => Size(rng.below(size))) + [column]
+    rng.shuffle(edit row)
+    row
+  })
+
+  expect largest(Incidence.new(rows, size)).is_complete()
 }

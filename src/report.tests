@@ -237,3 +237,30 @@ test "a brief report leaves out the lists and nothing else" (seed: Int, flaw_cou
       lines.filter(line => not line.starts_with("  ") or line.starts_with("  Look at "))
     }
 }
+
+fn report_on(text: Str) -> Text {
+  checker.check([File { name: "m", bytes: text.bytes }]).report
+}
+
+test "an overdetermined part lists the states in all of its equations, once each" {
+  report = report_on("""
+    model A \{
+      unknown a, b, c, x;
+      der(a) = 1; der(b) = 1; der(c) = 1;
+      x = a; x = a + b; x = c;
+    }
+    """)
+  expect report.contains("  States, which count as known:\n    a\n    b\n    c\n  Look at")
+}
+
+test "a potential's equation points to where its own connector is first joined" {
+  report = report_on("""
+    connector Pin \{ potential v; flow i; } model Load \{ Pin p; p.v = p.i; }
+    model A \{ Load a, b, c;
+      connect(b.p, a.p);
+      connect(a.p, c.p);
+      connect(c.p, b.p);
+    }
+    """)
+  expect report.contains("a.p.v = b.p.v  (m:3)") and report.contains("a.p.v = c.p.v  (m:4)")
+}
