@@ -1,6 +1,6 @@
 // Expands a draft in a slow, obvious way, from the rules in README.md and NOTES.md. It works with
 // full names and not numbers, and calls none of the code that it checks.
-import ./drafts { Member, Model, Range, Segment, Statement, Term, Whole, connectors }
+import ./drafts { Member, Model, Range, Segment, Statement, Term, Whole, connectors, model_names }
 import ./spelling
 
 pub type Origin = written(label: Text) | connection | unconnected
@@ -14,8 +14,15 @@ pub data Equation {
   derivatives: List<Text> = [],
 }
 
-// `variables` leaves out the checked model's own inputs.
-pub data Expansion { equations: List<Equation> = [], variables: List<Text> = [] }
+// `holder` is the path of the component that it's in, and `answerable` that of the one which has to
+// give it an equation.
+pub data Variable { name: Text, holder: Text, answerable: Text }
+
+pub data Expansion {
+  equations: List<Equation> = [],
+  variables: List<Variable> = [],     // without the checked model's own inputs
+  model_of: Map<Text, Text> = Map(),  // for each component's path
+}
 
 data Scope { path: Text, n: Int, counters: List<(Text, Int)> = [] }
 data Port { name: Text, kind: Size, is_own: Bool }
@@ -146,21 +153,38 @@ fn Expansion.add_junctions(edit self, path: Str, ports: [Port], connects: [List<
   }
 }
 
-// Adds all that's in a component, and returns its own connectors.
-fn Expansion.add_component(edit self, models: [Model], model: Model, scope: Scope) -> List<Port> {
+// Adds all that's in a component, and returns its own connectors. The root is its own `parent`.
+fn Expansion.add_component(
+  edit self,
+  models: [Model],
+  number: Size,
+  scope: Scope,
+  parent: Str,
+) -> List<Port> {
+  model = models[number]
+  holder = scope.path
+  @model_of[holder] = model_names[number]
   var own = List<Port>(), inner = List<Port>()
   for member in model.members.sorted_by(member => member.name[..]) {
     for name in scope.elements(member) {
       match member.content {
-        :unknown => @variables.push(name)
-        :input => if not scope.path.is_empty() { @variables.push(name) }
+        :unknown => @variables.push(Variable { name, holder, answerable: holder })
+        :input => if not holder.is_empty() {
+          @variables.push(Variable { name, holder, answerable: parent })
+        }
         :connector(kind) => {
           own.push(Port { name, kind, is_own: true })
-          for each in connectors[kind].members() { @variables.push("{name}.{each.name}") }
+          for each in connectors[kind].potentials {
+            @variables.push(Variable { name: "{name}.{each}", holder, answerable: holder })
+          }
+
+          for each in connectors[kind].flows {
+            @variables.push(Variable { name: "{name}.{each}", holder, answerable: parent })
+          }
         }
         :component(used, _) => {
           within = Scope { path: name, n: inner_n(models, scope.n, member) }
-          ports = @add_component(models, models[used], within)
+          ports = @add_component(models, used, within, holder)
           inner.append(ports.map(port => Port { ..port, is_own: false }))
         }
       }
@@ -174,17 +198,23 @@ fn Expansion.add_component(edit self, models: [Model], model: Model, scope: Scop
 
 pub fn expand(models: [Model]) -> Expansion {
   var expansion = Expansion {}
-  root = models[models.size - 1]
-  _ = expansion.add_component(models, root, Scope { path: "", n: root.n })
+  root = models.size - 1
+  _ = expansion.add_component(models, root, Scope { path: "", n: models[root].n }, "")
   expansion
 }
 
-pub fn Expansion.is_state(self, variable: Str) -> Bool {
+fn Expansion.is_state(self, variable: Str) -> Bool {
   @equations.any(equation => equation.derivatives.any(name => name == variable))
 }
 
 pub fn Expansion.unknowns(self) -> List<Text> {
-  @variables.map(name => if @is_state(name) { "der({name})" } else { name })
+  @variables.map(each => if @is_state(each.name) { "der({each.name})" } else { each.name })
+}
+
+// How many more equations a component has than unknowns that it answers for.
+pub fn Expansion.surplus(self, path: Str) -> Int {
+  @equations.count(equation => equation.path == path)
+    - @variables.count(variable => variable.answerable == path)
 }
 
 // For each equation, the unknowns that it mentions, sorted by name.

@@ -139,8 +139,37 @@ fn Case.sorted_wordings(self, rows: [Size]) -> List<Text> {
   rows.map(row => @wordings[row]).sorted()
 }
 
-// A part's heading, and then a line for each thing that it lists, in alphabetical order.
+// A part's heading, and then a line for each hint and each thing that it lists, in alphabetical
+// order.
 type ShownPart = List<Text>
+
+// Replaces the components that a hint names with how many there are.
+fn Case.read_hint(self, hint: Str) -> Text {
+  (blame, some(list)) = hint.cut_text(" It's used here as ") else return "{hint} 1"
+  (named, rest) = list.trim_suffix(".").cut_text(" and ")
+  more = if rest is some(text) { text.cut(' ').0.to_int() else panic("it's a count") } else { 0 }
+  paths = named.split_text(", ")
+  expect paths.all(path => blame.starts_with("{@plain.model_of[path]}, "))
+  "{blame} {paths.size + more}"
+}
+
+// The models that touch a part, and whose own count is off in the same direction.
+fn Case.expected_hints(self, part: Part, is_over: Bool) -> List<Text> {
+  var touched = Set.of(part.equations.map(row => @plain.equations[row].path))
+  for column in part.unknowns {
+    touched.extend([@plain.variables[column].holder, @plain.variables[column].answerable])
+  }
+
+  var counts = Map<Text, Int>()
+  for path in touched {
+    excess = if is_over { @plain.surplus(path) } else { -@plain.surplus(path) }
+    if excess <= 0 { continue }
+    amount = "{count_of(excess, "equation")} too {if is_over { "many" } else { "few" }}"
+    counts.increment("{@plain.model_of[path]}, which has {amount} of its own.")
+  }
+
+  counts.map((blame, count) => "{blame} {count}")
+}
 
 fn Case.read_part(self, paragraph: Str) -> ShownPart {
   lines = paragraph.lines()
@@ -148,6 +177,7 @@ fn Case.read_part(self, paragraph: Str) -> ShownPart {
   for line in lines[1..] {
     if line.strip_prefix("  Look at ") is some(hint) {
       expect @source_line(line) == "model {hint.cut(' ').0} \{"
+      items.push(@read_hint(spelling.without_place(hint)))
     } else if line.strip_prefix("    ") is some(item) {
       items.push(
         "{title} {if title == "Equations:" { @wordings[@read_equation(item)] } else { item }}"
@@ -165,6 +195,7 @@ fn Case.read_part(self, paragraph: Str) -> ShownPart {
 fn Case.expected_part(self, part: Part, is_over: Bool) -> ShownPart {
   var items = part.unknowns.map(column => "Unknowns: {@unknowns[column]}")
     + part.equations.map(row => "Equations: {@wordings[row]}")
+    + @expected_hints(part, is_over)
   for name in part.equations.flat_map(row => @plain.equations[row].values) {
     if is_over and @unknowns.has("der({name})") {
       items.push_unique("States, which count as known: {name}")
@@ -217,7 +248,7 @@ test "the report shows the pairs and blocks that were found, under the right nam
   check_report(seed, 0)
 }
 
-test "the report shows the parts that were found, under the right names" (
+test "the report shows the parts that were found and their hints, under the right names" (
   seed: Int,
   flaw_count: FlawCount,
 ) {
