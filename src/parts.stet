@@ -65,7 +65,7 @@ pub fn overdetermined(system: Incidence, pairs: Pairing) -> List<Part> {
   distances = excess.find(system, pairs)
   parts = group(system, distances)
   proof spares.marks_are_the_spare_equations(system, pairs, distances)
-  prove every part in parts { part.surplus() > 0 } by {
+  prove every part in parts { part.equations.size > part.unknowns.size } by {
     pieces.has_a_surplus(system, pairs, distances, parts, part)
   }
 

@@ -22,7 +22,7 @@ pub spec fn are_overdetermined(system: Incidence, parts: [Part]) -> Bool {
       has_equation(parts, equation) == is_spare_equation(system, equation)
     }
     and every part in parts {
-      part.surplus() > 0 and has_just_mentioned_unknowns(system, part)
+      part.equations.size > part.unknowns.size and has_just_mentioned_unknowns(system, part)
     }
 }
 
@@ -34,7 +34,7 @@ pub spec fn are_underdetermined(system: Incidence, parts: [Part]) -> Bool {
       has_unknown(parts, unknown) == is_spare_unknown(system, unknown)
     }
     and every part in parts {
-      part.surplus() < 0 and has_just_mentioning_equations(system, part)
+      part.equations.size < part.unknowns.size and has_just_mentioning_equations(system, part)
     }
 }
 
@@ -154,7 +154,7 @@ pub proof fn has_a_surplus(
     not each.equations.is_empty() and has_just_mentioned_unknowns(system, each)
   }
 
-  claim part.surplus() > 0
+  claim part.equations.size > part.unknowns.size
 
   prove is_marked_piece(system, marks, part)
 
