@@ -49,12 +49,7 @@ fn collect(block_of: [Size], block_count: Size) -> List<Block> {
   }
 
   var blocks = List.filled(block_count, Block())
-  for equation, number in block_of {
-    invariant every each in 0..block_count { is_ascending(blocks[each], equation) }
-
-    blocks[number].push(equation)
-  }
-
+  for equation, number in block_of { blocks[number].push(equation) }
   blocks
 }
 

@@ -135,8 +135,6 @@ fn Search.enter(edit self, system: Incidence, pairs: Pairing, row: Size) {
   @statuses[row] = :open(@open.size)
   @open.push(row)
   add_needs(edit @waiting, system, pairs, row)
-  prove @is_tidy()
-  prove @misses_nothing(system, pairs)
 }
 
 // Adds the rows that this one depends on, so that they're taken off in order.
@@ -166,7 +164,6 @@ fn Search.place(edit self, system: Incidence, pairs: Pairing, group: Group) {
   claim @is_right(system, pairs) and @has_seen_as_much_as(old self)
 
   for at in group.first..@open.size {
-    invariant @statuses.size == old @statuses.size
     invariant every row in 0..@statuses.size {
       if (old @statuses)[row] is :open(position) and group.first <= position < at {
         @statuses[row] is :placed(block) and block == @block_count
@@ -196,16 +193,8 @@ fn Search.step(edit self, system: Incidence, pairs: Pairing, group: Group) {
   match @statuses[row] {
     :unseen => @enter(system, pairs, row)
     // The group leads back to an earlier one, so it joins the one before it.
-    :open(at) if at < group.first => {
-      _ = @groups.pop()
-      prove @is_tidy()
-      prove @misses_nothing(system, pairs)
-    }
-    :open(_) | :placed(_) => {
-      _ = @waiting.pop()
-      prove @is_tidy()
-      prove @misses_nothing(system, pairs)
-    }
+    :open(at) if at < group.first => { _ = @groups.pop() }
+    :open(_) | :placed(_) => { _ = @waiting.pop() }
   }
 }
 
@@ -250,6 +239,8 @@ pub fn number_blocks(system: Incidence, pairs: Pairing) -> Numbering {
     }
   }
 
+  // This shows that no row is left out, so that the panic below can't happen.
+  prove every status in search.statuses { status is :placed(_) }
   block_of = search.statuses.map(status => {
     :placed(block) = status else panic("every row has been placed")
     block

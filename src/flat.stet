@@ -138,20 +138,6 @@ fn Model.new(take tree: Tree, take equations: List<Equation>) -> Model {
   is_state = find_states(tree.variables.size, equations)
   var unknowns = List<Unknown>(), unknown_of: List<Size?> = List.filled(tree.variables.size, none)
   for id, variable in tree.variables {
-    invariant every other in 0..id {
-      match unknown_of[other] {
-        some(number) => number < unknowns.size and unknowns[number].variable == other
-        none => is_root_input(tree, other)
-      }
-    }
-
-    invariant every number, unknown in unknowns {
-      unknown.variable < id
-        and unknown_of[unknown.variable] == number
-        and not is_root_input(tree, unknown.variable)
-        and unknown.is_state == is_state[unknown.variable]
-    }
-
     // The root's inputs are supplied by whoever runs the model.
     is_given = variable.role == :input and tree.instances[variable.instance].parent is none
     if not is_given {

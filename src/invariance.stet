@@ -196,6 +196,8 @@ pub proof fn every_row_is_paired(
   claim not a_pairs.column_of.has(none)
 
   count_pairs(a, a_pairs, marks, b, b_pairs, rows, columns)
+
+  // `b_pairs` has a pair for every row.
   pigeonhole(range_list(0, b.rows.size), row => row, paired_rows(b_pairs))
 }
 

@@ -53,8 +53,6 @@ fn link(system: Incidence, distances: excess.Distances) -> Links {
   }
 
   for row, distance in distances {
-    invariant links.cover(system, distances, row)
-
     if distance is none { continue }
     for at, column in system.rows[row] {
       invariant links.cover(system, distances, row)

@@ -25,8 +25,6 @@ fn members(numbers: [Size?], part_count: Size) -> List<List<Size>> {
 
   var lists = List.filled(part_count, List<Size>())
   for at, number in numbers {
-    invariant every part in 0..part_count { is_ascending(lists[part], at) }
-
     if number is some(part) { lists[part].push(at) }
   }
 

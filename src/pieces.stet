@@ -129,7 +129,6 @@ proof fn has_an_unpaired_row(
   claim any unpaired in part.equations { pairs.column_of[unpaired] is none }
 
   if pairs.column_of[row] is some(column) {
-    prove part.unknowns.has(column)
     prove every rival in 0..marks.size {
       if 0 <= partner(marks, rival) < partner(marks, row) and system.rows[rival].has(column) {
         any unpaired in part.equations { pairs.column_of[unpaired] is none }
@@ -155,8 +154,6 @@ pub proof fn has_a_surplus(
   }
 
   claim part.equations.size > part.unknowns.size
-
-  prove is_marked_piece(system, marks, part)
 
   has_an_unpaired_row(system, pairs, marks, part, part.equations[0])
   prove every column in part.unknowns {

@@ -118,15 +118,11 @@ proof fn each_part_is_found(
   require are_whole_pieces(a, a_parts), are_whole_pieces(b, b_parts), a_parts.has(in_a)
   claim any in_b in b_parts { is_same_part(in_a, in_b, rows, columns) }
 
-  prove list_the_same(b_parts, a_parts, rows.inverse(), columns.inverse())
   prove every in_b in b_parts {
     if overlap(in_a, in_b, rows, columns) { is_same_part(in_a, in_b, rows, columns) }
   } by {
     splits_no_part(a, a_parts, b, b_parts, rows, columns, in_a, in_b)
     splits_no_part(b, b_parts, a, a_parts, rows.inverse(), columns.inverse(), in_b, in_a)
-    prove overlap(in_b, in_a, rows.inverse(), columns.inverse())
-    prove is_within(in_a, in_b, rows, columns)
-      and is_within(in_b, in_a, rows.inverse(), columns.inverse())
   }
 
   if in_a.equations.size > 0 {
@@ -154,7 +150,6 @@ proof fn pieces_match(
     each_part_is_found(a, a_parts, b, b_parts, rows, columns, in_a)
   }
 
-  prove list_the_same(b_parts, a_parts, rows.inverse(), columns.inverse())
   prove every in_b in b_parts {
     any in_a in a_parts { is_same_part(in_a, in_b, rows, columns) }
   } by {
@@ -170,16 +165,6 @@ proof fn overdetermined_parts_are_whole(system: Incidence, parts: [Part]) {
       has_equation(parts, row) and system.rows[row].has(column)
     }
   }
-
-  prove every one in 0..parts.size {
-    every other in 0..parts.size {
-      every row in parts[one].equations {
-        every column in parts[other].unknowns {
-          if system.mentions(row, column) { parts[one].unknowns.has(column) and one == other }
-        }
-      }
-    }
-  }
 }
 
 proof fn underdetermined_parts_are_whole(system: Incidence, parts: [Part]) {
@@ -187,16 +172,6 @@ proof fn underdetermined_parts_are_whole(system: Incidence, parts: [Part]) {
   claim are_whole_pieces(system, parts)
   claim every row in 0..system.rows.size {
     has_equation(parts, row) == any column in system.rows[row] { has_unknown(parts, column) }
-  }
-
-  prove every one in 0..parts.size {
-    every other in 0..parts.size {
-      every row in parts[one].equations {
-        every column in parts[other].unknowns {
-          if system.mentions(row, column) { parts[other].equations.has(row) and one == other }
-        }
-      }
-    }
   }
 }
 
@@ -222,10 +197,6 @@ pub proof fn overdetermined_parts_match(
     if has_unknown(a_parts, column) { has_unknown(b_parts, columns.to[column]) }
   }
 
-  prove every column in 0..a.column_count {
-    if has_unknown(b_parts, columns.to[column]) { has_unknown(a_parts, column) }
-  }
-
   pieces_match(a, a_parts, b, b_parts, rows, columns)
 }
 
@@ -247,9 +218,6 @@ pub proof fn underdetermined_parts_match(
 
   underdetermined_parts_are_whole(a, a_parts)
   underdetermined_parts_are_whole(b, b_parts)
-  prove every row in 0..a.rows.size {
-    if has_equation(a_parts, row) { has_equation(b_parts, rows.to[row]) }
-  }
 
   prove every row in 0..a.rows.size {
     if has_equation(b_parts, rows.to[row]) { has_equation(a_parts, row) }

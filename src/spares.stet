@@ -83,6 +83,7 @@ proof fn can_be_left_out(system: Incidence, pairs: Pairing, marks: [Size?], row:
       }
     }
   } else {
+    // It's left out already.
     prove leaves_out(system, pairs, marks, row, pairs)
   }
 }
@@ -100,6 +101,7 @@ pub proof fn marks_are_the_spare_equations(system: Incidence, pairs: Pairing, ma
     compare(system, pairs, marks, other)
   }
 
+  // No unmarked row is spare.
   prove every other: Pairing {
     if other.is_largest(system) {
       every row in 0..marks.size { marks[row] is not none or other.column_of[row] is not none }
@@ -173,12 +175,12 @@ proof fn transposing_keeps_it_largest(system: Incidence, flipped: Incidence, pai
   require flipped.is_transpose_of(system), pairs.is_largest(system)
   claim pairs.transposed().is_largest(flipped)
 
+  // Any rival could be transposed back, with as many pairs.
   transposing_keeps_the_count(pairs)
   prove every other: Pairing {
     if other.fits(flipped) { other.pair_count() <= pairs.pair_count() }
   } by {
     transposing_keeps_the_count(other)
-    prove other.transposed().fits(system)
   }
 }
 
@@ -194,6 +196,7 @@ pub proof fn spare_unknowns_are_spare_rows(system: Incidence, flipped: Incidence
     transposing_keeps_it_largest(system, flipped, pairs)
   }
 
+  // The same holds the other way round.
   prove every pairs: Pairing {
     if pairs.is_largest(flipped) { pairs.transposed().is_largest(system) }
   } by {
