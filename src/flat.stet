@@ -204,6 +204,7 @@ fn Model.unknowns_for(self, variables: [Size]) -> List<Size> {
 fn sorted_without_repeats(take numbers: List<Size>) -> List<Size> {
   claim every number in result { (old numbers).has(number) }
   claim every number in old numbers { result.has(number) }
+  claim every at in 1..result.size { result[at - 1] < result[at] }
 
   numbers.sort()
   numbers.dedup()
