@@ -68,28 +68,44 @@ in its numbers, as a circuit with no ground is, or one that says the same thing 
   hyperbolic forms.
 
 ## What's proved and what's tested
-The proofs are about the analysis of a numbered table of which equations mention which unknowns.
-They cover every run that ends with an answer.
+The proofs start from the expanded model, which lists the variables that were found in each
+equation. They end at the diagnosis, which gives equations and unknowns by number. They cover every
+run that ends with an answer.
 
 **Proved:**
+- Every variable but the checked model's own inputs is one unknown, and is a state just if its
+  derivative was found somewhere. The table that's analyzed has just the unknowns that were found in
+  each equation, with a state's value counted as known.
 - Each equation is paired with at most one unknown, which it mentions, and each unknown with at most
   one equation.
 - A system is called sound exactly when all of its equations and unknowns can be paired up.
-- However the equations and unknowns are reordered, the same equations are overdetermined, and the
-  same unknowns are underdetermined.
-- Every equation of a sound system is in exactly one block, and no block depends on an unknown
-  that's solved in a later one.
+- Every equation of a sound system is listed once, in one block. No block is empty, or depends on an
+  unknown that's solved in a later one. No order of solving could split a block.
+- A faulty system has at least one part. The overdetermined parts have exactly the equations that
+  some largest pairing leaves out, and each lists just the unknowns that its equations mention. The
+  underdetermined parts have exactly the unknowns that some largest pairing leaves out, and each
+  lists just the equations that mention its unknowns.
+- Each part is connected, and has too many or too few equations, as its kind says. Nothing is listed
+  twice, even in parts of different kinds.
+- However the table's equations and unknowns are reordered, the parts are the same, and each lists
+  the same equations and unknowns.
 
-**Checked on every run,** as the last three proofs rely on: that the pairing is a largest one, and
-that the blocks' order is right. If either check failed, the program would panic.
+**Checked on every run:** that the pairing is a largest one, before a system is called faulty. The
+proofs about the verdict and the parts rely on that. If the check failed, the program would panic.
 
 **Only tested:**
-- Against brute force on small systems: that the parts hold just what could be spared, how they're
-  split up and what else they list, and that no block could be split.
-- On generated circuits: that reordering the source text leaves the whole report the same, apart
-  from its line numbers, and that a junction's equations depend only on what's joined to what.
-- By examples: parsing, expanding components, the "Look at" and high-index hints, and the wording.
-  That the program gives an answer at all is tested up to a million equations.
+- On generated models, which have several files, nested components, arrays, loops, sums and three
+  kinds of connector:
+  - that expanding them finds the same equations, unknowns and mentions as a plain version does
+  - that the report shows the pairs, blocks, parts, states and "Look at" hints that it should, under
+    the right names and with the right places
+  - that reordering the source text leaves the whole report the same, apart from its places
+- Against a plain version: that a junction gets just its equations, however it's spelled, and for
+  connectors with several potentials and flows.
+- By examples: mistakes in the source, the rest of the syntax, the high-index hint and exit codes.
+- That the program gives an answer at all, and doesn't panic or run forever: on all of the above,
+  and up to a million equations.
 
-src/checker.stet shows the stages in order, and src/guarantees.stet and src/diagnosis.stet state
-the main claims. NOTES.md has the finer rules.
+src/checker.stet shows the stages in order. src/diagnosis.stet, src/guarantees.stet and
+src/flat.stet state the main claims, in terms that src/blocks.stet, src/pieces.stet and
+src/spares.stet define. NOTES.md has the finer rules.
