@@ -98,11 +98,12 @@ proofs about the verdict and the parts rely on that. If the check failed, the pr
   kinds of connector:
   - that expanding them finds the same equations, unknowns and mentions as a plain version does
   - that the report shows the pairs, blocks, parts, states and "Look at" hints that it should, under
-    the right names and with the right places
+    the right names, and that a written equation's place is the line that it's on
   - that reordering the source text leaves the whole report the same, apart from its places
 - Against a plain version: that a junction gets just its equations, however it's spelled, and for
   connectors with several potentials and flows.
-- By examples: mistakes in the source, the rest of the syntax, the high-index hint and exit codes.
+- By examples: mistakes in the source, the rest of the syntax, which `connect` an equation points
+  to, the high-index hint and exit codes.
 - That the program gives an answer at all, and doesn't panic or run forever: on all of the above,
   and up to a million equations.
 
