@@ -62,54 +62,81 @@ fn Pairing.pair(edit self, incidence: Incidence, row: Size, position: Size) {
   @row_of[column] = row
 }
 
-// A row on the search's path, and how many of its columns have been tried.
-type Step { row: Size, tried: Size = 0 }
+// For each column, how many rows would have to change partners to free it. It's none if no such
+// changes would. A price may be too low, but never too high.
+type Prices = List<Int?>
 
-// A row and the position in it of the column that it should take.
-type Move { row: Size, position: Size }
-
-// Looks for a chain of moves that pairs `start`, and leaves every paired row with some partner. It
-// skips the rows that are marked as seen, and marks those that it visits. The path is a list and
-// not a recursion, since it can be as long as the model.
-fn Pairing.find_moves(
-  self,
-  incidence: Incidence,
-  start: Size,
-  is_backward: Bool,
-  edit is_seen: [Bool],
-) -> List<Move> {
-  var path: List<Step> = [Step { row: start }]
-  while path.pop() is some(step) {
-    columns = incidence.rows[step.row]
-    if step.tried == 0 and columns.find_where(column => @row_of[column] is none) is some(free) {
-      var moves = path.map(earlier => Move {
-        row: earlier.row,
-        position: nth_position(incidence.rows[earlier.row], earlier.tried - 1, is_backward),
-      })
-
-      moves.push(Move { row: step.row, position: free })
-      return moves
-    }
-
-    if step.tried == columns.size { continue }
-    path.push(Step { row: step.row, tried: step.tried + 1 })
-    column = columns[nth_position(columns, step.tried, is_backward)]
-    if @row_of[column] is some(holder) and not is_seen[holder] {
-      is_seen[holder] = true
-      path.push(Step { row: holder })
+// The exact prices, by a breadth-first search from the free columns. `flipped` is the transpose.
+fn Pairing.prices(self, flipped: Incidence) -> Prices {
+  var prices: Prices = List.filled(@row_of.size, none), waiting = Deque<Size>()
+  for column, holder in @row_of {
+    if holder is none {
+      prices[column] = 0
+      waiting.push_back(column)
     }
   }
 
-  []
+  while waiting.pop_front() is some(column) {
+    price = prices[column] else panic("a waiting column has a price")
+    for row in flipped.rows[column] {
+      if @column_of[row] is some(held) and prices[held] is none {
+        prices[held] = price + 1
+        waiting.push_back(held)
+      }
+    }
+  }
+
+  prices
 }
 
-fn nth_position(columns: [Size], n: Size, is_backward: Bool) -> Size {
-  if is_backward { columns.size - 1 - n } else { n }
+// The position of a row's cheapest column, and the price of the one that it would fall back on.
+type Bid { position: Size, fallback: Int? }
+
+// It's none if none of these columns can be freed. A tie goes to the first.
+fn best_bid(columns: [Size], prices: Prices) -> Bid? {
+  var best: Bid? = none, lowest: Int? = none
+  for position, column in columns {
+    price = prices[column] else continue
+    if is_cheaper(price, lowest) {
+      best = Bid { position, fallback: lowest }
+      lowest = price
+    } else if edit best is some(bid) and is_cheaper(price, bid.fallback) {
+      bid.fallback = price
+    }
+  }
+
+  best
 }
 
-// Returns a pairing with as many pairs as possible, by Pothen and Fan's method. Each round visits
-// a row at most once. Rounds scan the rows' columns in alternate directions, so that few are
-// needed.
+fn is_cheaper(price: Int, other: Int?) -> Bool { price < (other else return true) }
+
+// Each waiting row takes its cheapest column, whose holder then waits in its turn. That never loses
+// a pair. Prices go stale meanwhile, so this stops once it has cost about as much as new ones
+// would.
+fn Pairing.hold_auction(
+  edit self,
+  incidence: Incidence,
+  take prices: Prices,
+  take waiting: Deque<Size>,
+) {
+  proved require @fits(incidence)
+  claim @fits(incidence)
+
+  var work_left = incidence.rows.sum(columns => columns.size)
+  while work_left > 0 and waiting.pop_front() is some(row) {
+    columns = incidence.rows[row]
+    work_left -= columns.size
+    bid = best_bid(columns, prices) else continue
+    column = columns[bid.position]
+    if @row_of[column] is some(holder) { waiting.push_back(holder) }
+    @pair(incidence, row, bid.position)
+    prices[column] = bid.fallback.map(price => price + 1)
+  }
+}
+
+// Returns a pairing with as many pairs as possible, by the push-relabel method. The prices steer
+// each row toward a free column, where a blind search could wander over a whole grid for each pair.
+// It ends because each round raises a price, and an exact one is never above the number of rows.
 pub fn largest(incidence: Incidence) -> Pairing {
   claim result.fits(incidence)
 
@@ -118,21 +145,17 @@ pub fn largest(incidence: Incidence) -> Pairing {
     row_of: List.filled(incidence.column_count, none),
   }
 
-  var has_grown = true, is_backward = false
-  while has_grown {
-    has_grown = false
-    var is_seen = List.filled(incidence.rows.size, false)
-    for start in 0..incidence.rows.size {
-      if pairing.column_of[start] is not none { continue }
-      moves = pairing.find_moves(incidence, start, is_backward, edit is_seen)
-      for move in moves {
-        pairing.pair(incidence, move.row, move.position)
-        has_grown = true
+  flipped = incidence.transposed()
+  loop {
+    prices = pairing.prices(flipped)
+    var bidders = Deque<Size>()
+    for row, partner in pairing.column_of {
+      if partner is none and incidence.rows[row].any(column => prices[column] is not none) {
+        bidders.push_back(row)
       }
     }
 
-    is_backward = not is_backward
+    if bidders.is_empty() { return pairing }
+    pairing.hold_auction(incidence, prices, bidders)
   }
-
-  pairing
 }
