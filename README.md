@@ -77,7 +77,7 @@ run that ends with an answer.
   derivative was found somewhere. The table that's analyzed has just the unknowns that were found in
   each equation, with a state's value counted as known.
 - Each equation is paired with at most one unknown, which it mentions, and each unknown with at most
-  one equation.
+  one equation. No other pairing has more pairs.
 - A system is called sound exactly when all of its equations and unknowns can be paired up.
 - Every equation of a sound system is listed once, in one block. No block is empty, or depends on an
   unknown that's solved in a later one. No order of solving could split a block.
@@ -89,9 +89,6 @@ run that ends with an answer.
   twice, even in parts of different kinds.
 - However the table's equations and unknowns are reordered, the parts are the same, and each lists
   the same equations and unknowns.
-
-**Checked on every run:** that the pairing is a largest one, before a system is called faulty. The
-proofs about the verdict and the parts rely on that. If the check failed, the program would panic.
 
 **Only tested:**
 - On generated models, which have several files, nested components, arrays, loops, sums and three

@@ -1,5 +1,6 @@
 // Pairs as many equations as possible with unknowns that they mention.
 import ./incidence { Incidence }
+import ./spares
 
 pub type Pairing { pub readonly column_of: List<Size?>, pub readonly row_of: List<Size?> }
   // Partners name each other, so no row or column has two.
@@ -66,10 +67,58 @@ fn Pairing.pair(edit self, incidence: Incidence, row: Size, position: Size) {
 // changes would. A price may be too low, but never too high.
 type Prices = List<Int?>
 
+// Whether a row has a price on the column that it holds, if it holds one.
+spec fn Pairing.can_move(self, prices: [Int?], row: Int) -> Bool {
+  if @column_of.get(row) is some(some(held)) { prices.get(held) is some(some(_)) }
+}
+
+// Whether every column that could be freed has a price: those that are free, and those whose holder
+// mentions one with a price.
+pub spec fn Pairing.is_priced_by(self, incidence: Incidence, prices: [Int?]) -> Bool {
+  @fits(incidence)
+    and prices.size == @row_of.size
+    and every column in 0..prices.size { @row_of[column] is not none or prices[column] is not none }
+    and every row in 0..@column_of.size {
+      every column in incidence.rows[row] { prices[column] is none or @can_move(prices, row) }
+    }
+}
+
+// Gives this price to the columns that these rows hold, if they have none, and leaves those waiting
+// for their turn.
+fn Pairing.price_held_columns(
+  self,
+  rows: [Size],
+  price: Int,
+  edit prices: Prices,
+  edit waiting: Deque<Size>,
+) {
+  claim prices.size == old prices.size and every row in rows { @can_move(prices, row) }
+  claim every column in 0..prices.size {
+    if (old waiting).has(column) { waiting.has(column) }
+  }
+
+  claim every column in 0..prices.size {
+    prices[column] == (old prices)[column] or (prices[column] is not none and waiting.has(column))
+  }
+
+  for row in rows {
+    if @column_of[row] is some(held) and prices[held] is none {
+      prices[held] = price
+      waiting.push_back(held)
+    }
+  }
+}
+
 // The exact prices, by a breadth-first search from the free columns. `flipped` is the transpose.
-fn Pairing.prices(self, flipped: Incidence) -> Prices {
+fn Pairing.prices(self, incidence: Incidence, flipped: Incidence) -> Prices {
+  proved require @fits(incidence) and flipped.is_transpose_of(incidence)
+  claim @is_priced_by(incidence, result)
+
   var prices: Prices = List.filled(@row_of.size, none), waiting = Deque<Size>()
   for column, holder in @row_of {
+    invariant every other in 0..column { @row_of[other] is not none or prices[other] is not none }
+    invariant every other in 0..prices.size { prices[other] is none or waiting.has(other) }
+
     if holder is none {
       prices[column] = 0
       waiting.push_back(column)
@@ -77,13 +126,16 @@ fn Pairing.prices(self, flipped: Incidence) -> Prices {
   }
 
   while waiting.pop_front() is some(column) {
-    price = prices[column] else panic("a waiting column has a price")
-    for row in flipped.rows[column] {
-      if @column_of[row] is some(held) and prices[held] is none {
-        prices[held] = price + 1
-        waiting.push_back(held)
+    invariant every other in 0..prices.size {
+      if prices[other] is none {
+        @row_of[other] is not none
+      } else {
+        waiting.has(other) or every row in flipped.rows[other] { @can_move(prices, row) }
       }
     }
+
+    price = prices[column] else panic("a waiting column has a price")
+    @price_held_columns(flipped.rows[column], price + 1, edit prices, edit waiting)
   }
 
   prices
@@ -138,7 +190,7 @@ fn Pairing.hold_auction(
 // each row toward a free column, where a blind search could wander over a whole grid for each pair.
 // It ends because each round raises a price, and an exact one is never above the number of rows.
 pub fn largest(incidence: Incidence) -> Pairing {
-  claim result.fits(incidence)
+  claim result.is_largest(incidence)
 
   var pairing = Pairing {
     column_of: List.filled(incidence.rows.size, none),
@@ -147,7 +199,7 @@ pub fn largest(incidence: Incidence) -> Pairing {
 
   flipped = incidence.transposed()
   loop {
-    prices = pairing.prices(flipped)
+    prices = pairing.prices(incidence, flipped)
     var bidders = Deque<Size>()
     for row, partner in pairing.column_of {
       if partner is none and incidence.rows[row].any(column => prices[column] is not none) {
@@ -155,7 +207,11 @@ pub fn largest(incidence: Incidence) -> Pairing {
       }
     }
 
-    if bidders.is_empty() { return pairing }
+    if bidders.is_empty() {
+      proof spares.no_bidder_means_largest(incidence, pairing, prices)
+      return pairing
+    }
+
     pairing.hold_auction(incidence, prices, bidders)
   }
 }

@@ -41,6 +41,28 @@ proof fn compare(system: Incidence, pairs: Pairing, marks: [Size?], other: Pairi
   invariance.count_pairs(system, pairs, marks, system, other, rows, columns)
 }
 
+// The unpaired rows, and those that hold a column with no price, mention only such columns. So no
+// pairing could do more for them.
+pub proof fn no_bidder_means_largest(system: Incidence, pairs: Pairing, prices: [Int?]) {
+  require pairs.is_priced_by(system, prices)
+  require every row in 0..system.rows.size {
+    pairs.column_of[row] is not none or every column in system.rows[row] { prices[column] is none }
+  }
+
+  claim pairs.is_largest(system)
+
+  marks: List<Size?> = pairs.column_of.map(held => {
+    if held is some(column) and prices[column] is not none { none } else { some(Size(0)) }
+  })
+
+  prove is_closed(system, pairs, marks)
+  prove every other: Pairing {
+    if other.fits(system) { other.pair_count() <= pairs.pair_count() }
+  } by {
+    compare(system, pairs, marks, other)
+  }
+}
+
 // Whether `other` is as large as `pairs` and leaves this marked row out, with no change of partner
 // for the rows that are further from an unpaired one.
 spec fn leaves_out(
