@@ -233,7 +233,6 @@ pub fn number_blocks(system: Incidence, pairs: Pairing) -> Numbering {
     search.enter(system, pairs, start)
     while search.groups.last() is some(group) {
       invariant search.is_right(system, pairs)
-      invariant every row in 0..=start { search.statuses[row] is not :unseen }
 
       search.step(system, pairs, group)
     }

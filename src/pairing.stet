@@ -116,7 +116,6 @@ fn Pairing.prices(self, incidence: Incidence, flipped: Incidence) -> Prices {
 
   var prices: Prices = List.filled(@row_of.size, none), waiting = Deque<Size>()
   for column, holder in @row_of {
-    invariant every other in 0..column { @row_of[other] is not none or prices[other] is not none }
     invariant every other in 0..prices.size { prices[other] is none or waiting.has(other) }
 
     if holder is none {

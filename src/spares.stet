@@ -55,6 +55,7 @@ pub proof fn no_bidder_means_largest(system: Incidence, pairs: Pairing, prices: 
     if held is some(column) and prices[column] is not none { none } else { some(Size(0)) }
   })
 
+  // Those rows hold every column that they mention, since a free one has a price.
   prove is_closed(system, pairs, marks)
   prove every other: Pairing {
     if other.fits(system) { other.pair_count() <= pairs.pair_count() }
@@ -129,6 +130,7 @@ pub proof fn marks_are_the_spare_equations(system: Incidence, pairs: Pairing, ma
       every row in 0..marks.size { marks[row] is not none or other.column_of[row] is not none }
     }
   } by {
+    // A pairing that's as large has to pair them all.
     compare(system, pairs, marks, other)
   }
 
@@ -222,6 +224,7 @@ pub proof fn spare_unknowns_are_spare_rows(system: Incidence, flipped: Incidence
   prove every pairs: Pairing {
     if pairs.is_largest(flipped) { pairs.transposed().is_largest(system) }
   } by {
+    // Each system is the other's transpose.
     transposing_keeps_it_largest(flipped, system, pairs)
   }
 }
