@@ -36,3 +36,7 @@ test "mistakes say where they are" {
   expect mistake_in("a\u{1b}") == "1:2 unexpected character U+001B"
   expect mistake_in(['a', '\n', 0xbc, 0xbf]) == "2:1 this line isn't UTF-8; save the file as UTF-8"
 }
+
+test "a line that isn't UTF-8 is found in a file whose lines end with CR" {
+  expect mistake_in(['a', '\r', 'b', '\r', 0xbc, 0xbf]).starts_with("3:1 ")
+}
