@@ -40,3 +40,17 @@ test "mistakes say where they are" {
 test "a line that isn't UTF-8 is found in a file whose lines end with CR" {
   expect mistake_in(['a', '\r', 'b', '\r', 0xbc, 0xbf]).starts_with("3:1 ")
 }
+
+table LineEnd | text: Str {
+  lf          | "\n"
+  cr          | "\r"
+  cr_lf       | "\r\n"
+}
+
+test "every kind of mistake is put on its own line, however the lines end" (ends: List<LineEnd>) {
+  before = ends.map(end => "셀 // 온도{end.text}").join("")
+  faults: List<List<u8>> = [[0xbc, 0xbf], ['?'], ['/', '*'], ['1', 'e']]
+  for fault in faults {
+    expect mistake_in(concat([before, "x ", fault, "\n"])).starts_with("{ends.size + 1}:")
+  }
+}
