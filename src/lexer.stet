@@ -88,15 +88,16 @@ fn Lexer.skip_token(edit self) -> Kind {
 // Hangul and accented letters can be saved composed or in pieces, and look the same either way. So
 // all text is composed here, and names can be compared byte by byte from then on.
 fn decode(file: Size, bytes: [u8]) -> Text {
-  text = bytes.utf8() else {
-    lines = bytes.split('\n').list()
+  with_lf = bytes.replace("\r\n", "\n").replace("\r", "\n")
+  text = with_lf.utf8() else {
+    lines = with_lf.split('\n').list()
     bad = lines.find_where(line => line.utf8() is none) else panic("no character spans two lines")
     fail Place { file, line: bad + 1, column: 1 }.mistake(
       "this line isn't UTF-8; save the file as UTF-8"
     )
   }
 
-  unicode.nfc(text.trim_prefix("\u{feff}").replace("\r\n", "\n").replace("\r", "\n"))
+  unicode.nfc(text.trim_prefix("\u{feff}"))
 }
 
 // The last token is always an `end`.
