@@ -3,6 +3,11 @@
 ## Open questions about the spec
 - **Which language are the models written in?** SPEC.md names none, so the program reads a small one of its own. Its connections follow Modelica's rules, but it doesn't read Modelica files.
 - **What does a derivative count as?** SPEC.md doesn't mention time, but batteries charge and warm up. Where `der(x)` appears, `x` is taken as known from the last time step, and `der(x)` is the unknown.
+- **Should an `if` on parameters count only the branch that's taken?** Today both count. So with `m = 1`, the model `x = 1; 0 = if m == 1 then x else y;` passes, though nothing determines `y`. And `T[k] = if k == 1 then 0 else T[k - 1]` is refused for its index 0. Choosing the branch would mend both, but a verdict would then depend on parameters' values.
+- **Should an unknown that's only in a condition count as mentioned?** Today it does, so `y = 1; y = if x > 0 then 1 else 0;` passes, solved for `x`. It could instead count for the solving order, and not for the pairing.
+- **Should a circuit with no ground get a warning?** The example pack passes without its ground, and so does a model that repeats an equation in place of a missing one. A solver would fail on both. Finding those takes more than the structure that SPEC.md asks about.
+- **Should a model of high index pass?** Two cells whose surfaces are joined directly are reported as faulty, with a note, and exit with 1. A solver that reduces the index would accept them.
+- **How large may a model be?** SPEC.md gives no limit, so only each array has one. A mistyped size can use up the memory, and a range such as `1:10^15` runs without end. A limit on the whole model would make those plain mistakes, but would refuse a real model above it.
 
 ## Rules that must always hold
 1. Each equation is paired with at most one unknown, which it mentions, and each unknown with at most one equation.
@@ -22,10 +27,11 @@
 - "Look at" names each model that touches a part and whose own count is off in the same direction. A model answers for its unknowns and its connectors' potentials, and for its components' inputs and flows. It's a hint: a model that supplies an equation for a component's `unknown`, and not an `input`, makes both counts look off.
 - A model of high index, such as two capacitors in parallel, is reported as faulty, with a note that says so. Its index isn't reduced.
 - Within a block, the pairing that's shown is one of several, and means nothing more.
-- Only the first mistake in the source is reported. Names are checked in every model, but sizes and indexes only in the one that's expanded.
+- Only one mistake is reported, which needn't be the earliest in the source. Names are checked in every model, but sizes and indexes only in the one that's expanded.
 - A declaration can use only its own model's parameters. A parameter is a single number, a setting applies to every element of an array, and a connector holds no arrays.
 - `3.0` and `7 / 2` aren't whole numbers. `div` rounds down, and `mod` has its divisor's sign. A range whose end is below its start is empty.
 - Connecting a connector to itself is a mistake, and so is a model that contains itself. Repeating a connection or a label isn't.
+- A line ends with LF, CR LF or CR, and nothing else ends a `//` comment.
 - Names are compared after Unicode composition (NFC), and case matters.
-- Expressions and loops can each nest 500 deep, which keeps them within the stack. An array can have 2^30 elements, but memory is likely to run out first, which exits with 102.
+- Expressions and loops can each nest 500 deep, which keeps them within the stack. An array can have 2^30 elements, but memory is likely to run out first. That exits with 102, unless the system kills the program before then.
 - A closed output pipe ends the program quietly with 141.

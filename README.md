@@ -20,10 +20,13 @@ Without `--brief`, each part lists its unknowns and equations. `-` is standard i
 that's checked is the one that no other uses, unless `--model NAME` chooses another.
 
 It exits with 0 if the model is sound, 1 if it isn't, 2 if the input can't be read or expanded, and
-3 if the report couldn't be written. A pack of a million equations takes about 1.5 s and 750 MB.
+3 if the report couldn't be written. A pack of a million equations takes about 1.5 s and 750 MB, and
+a 3-D grid of a million takes a few seconds.
 
 It looks only at which unknowns each equation mentions. A model that passes can still be singular
-in its numbers, as a circuit with no ground is, or one that says the same thing twice.
+in its numbers, as a circuit with no ground is, or one that says the same thing twice. It also
+passes if an unknown's only equation has it in an `if`'s condition, or in a branch that's never
+taken.
 
 ## Writing models
 
@@ -74,8 +77,8 @@ run that ends with an answer.
 
 **Proved:**
 - Every variable but the checked model's own inputs is one unknown, and is a state just if its
-  derivative was found somewhere. The table that's analyzed has just the unknowns that were found in
-  each equation, with a state's value counted as known.
+  derivative was found somewhere. The table of mentions has just the unknowns that were found in each
+  equation, with a state's value counted as known.
 - Each equation is paired with at most one unknown, which it mentions, and each unknown with at most
   one equation. No other pairing has more pairs.
 - A system is called sound exactly when all of its equations and unknowns can be paired up.
@@ -94,6 +97,8 @@ run that ends with an answer.
 - On generated models, which have several files, nested components, arrays, loops, sums and three
   kinds of connector:
   - that expanding them finds the same equations, unknowns and mentions as a plain version does
+  - that the proved stages are put together rightly: that table is the one that's diagnosed, and the
+    diagnosis gives the verdict
   - that the report shows the pairs, blocks, parts, states and "Look at" hints that it should, under
     the right names, and that a written equation's place is the line that it's on
   - that reordering the source text leaves the whole report the same, apart from its places
@@ -103,6 +108,7 @@ run that ends with an answer.
   to, the high-index hint and exit codes.
 - That the program gives an answer at all, and doesn't panic or run forever: on all of the above,
   and up to a million equations.
+- That its time follows the model's size: on drawn grids of one to three dimensions.
 
 src/checker.stet shows the stages in order. src/diagnosis.stet, src/guarantees.stet and
 src/flat.stet state the main claims, in terms that src/blocks.stet, src/pieces.stet and
