@@ -1,18 +1,49 @@
 // Parses expressions. The functions go from the loosest operators to the tightest.
 part of parser
 
-const logic_operators: List<Text> = ["and", "or", "<", "<=", ">", ">=", "==", "!="]
-
-// Comparisons and logic are never worked out, so their precedence doesn't matter.
 fn Parser.expression(edit self) -> Expr {
   place = @peek().place
-  var operands: List<Expr> = [@terms()]
-  while logic_operators.has(@peek().text) {
+  first = @conjunction()
+  if @peek().text != "or" { return first }
+  var operands: List<Expr> = [first]
+  while @eat("or") { operands.push(@conjunction()) }
+  Expr { form: :disjunction, operands, place }
+}
+
+fn Parser.conjunction(edit self) -> Expr {
+  place = @peek().place
+  first = @inversion()
+  if @peek().text != "and" { return first }
+  var operands: List<Expr> = [first]
+  while @eat("and") { operands.push(@inversion()) }
+  Expr { form: :conjunction, operands, place }
+}
+
+// A run of `not`s makes one expression, so that it takes nothing from the nesting that's allowed
+// in the comparison after it.
+fn Parser.inversion(edit self) -> Expr {
+  place = @peek().place
+  var count = 0
+  while @eat("not") {
+    count += 1
+    if count == max_nesting { fail TooDeep {} }
+  }
+
+  operand = @comparison()
+  if count == 0 { operand } else { Expr { form: :inversion(count), operands: [operand], place } }
+}
+
+fn Parser.comparison(edit self) -> Expr {
+  place = @peek().place
+  var operands: List<Expr> = [@terms()], relations = List<Relation>()
+  while Relation.all.first_where(each => each.symbol == @peek().text) is some(relation) {
     @at += 1
+    relations.push(relation)
     operands.push(@terms())
   }
 
-  if operands.size == 1 { operands.remove(0) } else { Expr { form: :logic, operands, place } }
+  if relations.is_empty() { return operands.remove(0) }
+  Expr { form: :comparison(relations), operands, place }
 }
 
 fn Parser.eat_operator(edit self, choices: [Operator]) -> Operator? {
@@ -58,7 +89,11 @@ fn Parser.factor(edit self) -> Expr {
     return Expr { form: :negation, operands: [@factor()], place }
   }
 
-  if @eat("not") { return Expr { form: :logic, operands: [@factor()], place } }
+  // This is a `not` in the middle of arithmetic or a comparison, as in `2 * not x`.
+  if @eat("not") {
+    return Expr { form: :inversion(1), operands: [@factor()], place }
+  }
+
   base = @primary()
   if @eat("^") { chain([base, @factor()], [:power]) } else { base }
 }
@@ -82,7 +117,7 @@ fn Parser.primary(edit self) -> Expr {
     @need("then")
     chosen = @expression()
     @need("else")
-    return Expr { form: :logic, operands: [condition, chosen, @expression()], place }
+    return Expr { form: :choice, operands: [condition, chosen, @expression()], place }
   }
 
   if @eat_call("der") {

@@ -61,9 +61,7 @@ fn add_mentions(edit equation: Equation, tree: Tree, scope: Scope, expr: Expr) {
       range,
       turn => add_mentions(edit equation, tree, turn, expr.operands[0]),
     )
-    :number(_) | :call(_) | :negation | :arithmetic(_) | :logic => for operand in expr.operands {
-      add_mentions(edit equation, tree, scope, operand)
-    }
+    else => for operand in expr.operands { add_mentions(edit equation, tree, scope, operand) }
   }
 }
 

@@ -110,7 +110,8 @@ fn Scope.check_expr(edit self, expr: Expr, context: Context) {
 
       @push_range(range)
     }
-    :number(_) | :negation | :arithmetic(_) | :logic => {}
+    :number(_) | :negation | :arithmetic(_) => {}
+    :comparison(_) | :inversion(_) | :conjunction | :disjunction | :choice => {}
   }
 
   for operand in expr.operands { @check_expr(operand, context) }

@@ -3,7 +3,9 @@ part expressions
 
 import ./lexer { Token }
 import ./source { Mistake, Place }
-import ./syntax { Definition, Expr, Member, Name, Operator, Range, Reference, Segment, Statement }
+import ./syntax {
+  Definition, Expr, Member, Name, Operator, Range, Reference, Relation, Segment, Statement,
+}
 
 // Deeper nesting is refused, since it could overflow the stack. Long sums don't count as nesting.
 const max_nesting = 500

@@ -24,7 +24,15 @@ fn show(expr: Expr) -> Text {
       for at, operator in operators { text.add(" {operator.symbol} {operands[at + 1]}") }
       text + ")"
     }
-    :logic => "logic({listed})"
+    :comparison(relations) => {
+      var text = "({operands[0]}"
+      for at, relation in relations { text.add(" {relation.symbol} {operands[at + 1]}") }
+      text + ")"
+    }
+    :inversion(count) => "({"not ".repeat(count)}{listed})"
+    :conjunction => "({operands.join(" and ")})"
+    :disjunction => "({operands.join(" or ")})"
+    :choice => "if({listed})"
     :sum(range) => "sum({listed}; {range.counter.text}, {show(range.first)}, {show(range.last)})"
   }
 }
@@ -40,7 +48,11 @@ test grouped {
   "+(a + 1.5) * 99999999999999999999"    => "((a + real) * real)"
   "cell[k + 1, 2].p.v"                   => "cell[(k + 1), 2].p.v"
   "der(plate.T) + max(a, der)"           => "(plate.T' + max(a, der))"
-  "if a < 0 and not b then c else d + 1" => "logic(logic(a, 0, logic(b)), c, (d + 1))"
+  "if a < 0 and not b then c else d + 1" => "if(((a < 0) and (not b)), c, (d + 1))"
+  "a or b and c and d or e"              => "(a or (b and c and d) or e)"
+  "not k == 1 and not not a + 1"         => "((not (k == 1)) and (not not (a + 1)))"
+  "a < b <= c > d >= e == f != g"        => "(a < b <= c > d >= e == f != g)"
+  "2 * not a == not b"                   => "((2 * (not a)) == (not b))"
   "sum(q[k] for k in 1:n - 1)"           => "sum(q[k]; k, 1, (n - 1))"
   "a +"                                  => "expected an expression, but found the end of the file"
   "(a b"                                 => "expected `)`, but found `b`"
@@ -53,6 +65,17 @@ test "a sum can be of any length, but nesting is limited" {
   expect grouped("a + ".repeat(20_000) + "a") succeeds
   expect grouped("(".repeat(max_nesting - 1) + "a" + ")".repeat(max_nesting - 1)) == "a"
   expect grouped("(".repeat(max_nesting) + "a") fails TooDeep {}
+}
+
+test "logic can be of any length" {
+  link = each("a and ", "not a or ", "a < ", "not a * ", "not a == ")
+  expect grouped(link.repeat(2000) + "a").count("a") >= 2001
+}
+
+test "a `not` takes nothing from the nesting that's allowed after it" {
+  depth = max_nesting - 3
+  expect grouped("not not a + (".repeat(depth) + "a" + ")".repeat(depth)).count("not") == 2 * depth
+  expect grouped("not ".repeat(max_nesting - 1) + "a").ends_with("not a)")
 }
 
 const sample = """
@@ -103,6 +126,6 @@ test mistake_in {
 }
 
 test "deep nesting is a mistake and not a crash" {
-  deep = each("-".repeat(9000), `for k in 1:1 {`.repeat(9000))
+  deep = each("-".repeat(9000), "not ".repeat(9000), `for k in 1:1 {`.repeat(9000))
   expect mistake_in(`model A {` + deep).ends_with("this is nested more than 500 deep")
 }

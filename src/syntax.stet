@@ -43,7 +43,11 @@ pub type Form =
   | call(Text)
   | negation
   | arithmetic(List<Operator>)  // applied from the left, with one between each two operands
-  | logic                       // a comparison, `and`, `or`, `not` or `if`
+  | comparison(List<Relation>)  // with several relations, it's a chain such as `0 < k < 3`
+  | inversion(Size)             // `not`, written this many times in a row
+  | conjunction                 // `and`, of two or more operands
+  | disjunction                 // `or`, likewise
+  | choice                      // an `if`, whose operands are its condition and its two branches
   | sum(Range)
 
 pub table Operator | symbol: Str {
@@ -52,6 +56,15 @@ pub table Operator | symbol: Str {
   multiply         | "*"
   divide           | "/"
   power            | "^"
+}
+
+pub table Relation | symbol: Str {
+  less             | "<"
+  at_most          | "<="
+  greater          | ">"
+  at_least         | ">="
+  equal            | "=="
+  unequal          | "!="
 }
 
 // A path such as `cell[k + 1].p.v`.

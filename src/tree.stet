@@ -67,7 +67,8 @@ fn Tree.value(self, scope: Scope, expr: Expr) -> Int? {
       for at, operator in operators { total = try whole.apply(total, operator, operands[at + 1]) }
       total
     }
-    :derivative(_) | :logic | :sum(_) => none
+    :derivative(_) | :sum(_) => none
+    :comparison(_) | :inversion(_) | :conjunction | :disjunction | :choice => none
   }
 }
 
