@@ -103,3 +103,32 @@ test "a reader that goes away ends the tool with 141" with scenarios {
     expect process.wait_for_exit(1m) == 141
   })
 }
+
+test "an unknown that's only in a branch that isn't taken has no equation" with scenarios {
+  model = """
+    model M \{
+      parameter m = 1;
+      unknown x, y;
+      first: x = 1;
+      second: 0 = if m == 1 then x else y;
+    }
+    """
+  report = """
+    Overdetermined: 2 equations for 1 unknown, 1 too many.
+      Unknowns:
+        x
+      Equations:
+        first: x = 1  (stdin:4)
+        second: 0 = if m == 1 then x else y  (stdin:5)
+
+    Underdetermined: 0 equations for 1 unknown, 1 too few.
+      Unknowns:
+        y
+
+    M can't be solved: it has 2 equations for 2 unknowns, with 1 overdetermined part and 1 underdetermined part.
+
+    """
+  with_tool(() => {
+    expect run_command("-", input: model) == CommandResult { exit_code: 1, stdout: report }
+  })
+}

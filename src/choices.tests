@@ -1,0 +1,100 @@
+// Which branches of an `if` count.
+import ./checker { File }
+
+fn report_on(text: Str, is_brief: Bool = false) -> Text {
+  checker.check([File { name: "m", bytes: text.bytes }], none, is_brief).report
+}
+
+test "an index at a boundary isn't checked in the branch that isn't taken" {
+  expect report_on("""
+    model Channel \{
+      unknown T[3];
+      for k in 1:3 \{ T[k] = if k == 1 then 298 else T[k - 1] + 1; }
+    }
+    """)
+    == """
+      1. T[1]  from  T[k] = if k == 1 then 298 else T[k - 1] + 1, for k = 1  (m:3)
+      2. T[2]  from  T[k] = if k == 1 then 298 else T[k - 1] + 1, for k = 2  (m:3)
+      3. T[3]  from  T[k] = if k == 1 then 298 else T[k - 1] + 1, for k = 3  (m:3)
+
+      Channel is structurally sound: 3 equations in 3 blocks.
+
+      """
+}
+
+test "a switch makes a state in one component and not in another" {
+  expect report_on("""
+    model Mass \{
+      parameter dynamic = 1;
+      input Q;
+      unknown T;
+      balance: Q - T = if dynamic then der(T) else 0;
+    }
+    model Rig \{
+      Mass a(dynamic = 0);
+      Mass b;
+      a.Q = 5;
+      b.Q = a.T;
+    }
+    """)
+    == """
+      1. a.Q       from  a.Q = 5  (m:10)
+      2. a.T       from  a.balance: Q - T = if dynamic then der(T) else 0  (m:5)
+      3. b.Q       from  b.Q = a.T  (m:11)
+      4. der(b.T)  from  b.balance: Q - T = if dynamic then der(T) else 0  (m:5)
+
+      Rig is structurally sound: 4 equations in 4 blocks.
+
+      """
+}
+
+test "one side can settle an `and` or an `or`, whatever the other holds" {
+  equation = "T[k] = if k == 1 or T[k + 1] > 300 and not heater == 0 then 298 else T[k - 1]"
+  expect report_on("""
+    model Row \{
+      parameter heater = 0;
+      unknown T[3];
+      for k in 1:3 \{ {equation}; }
+    }
+    """)
+    == """
+      1. T[1]  from  {equation}, for k = 1  (m:4)
+      2. T[2]  from  {equation}, for k = 2  (m:4)
+      3. T[3]  from  {equation}, for k = 3  (m:4)
+
+      Row is structurally sound: 3 equations in 3 blocks.
+
+      """
+}
+
+test "a decimal or a parameter with no value settles nothing" {
+  expect report_on("""
+    model M \{
+      parameter R = 0.5, mode;
+      unknown x, y, z;
+      x = 1;
+      0 = if R > 0 then x else y;
+      0 = if mode == 1 then y else z;
+    }
+    """)
+    == """
+      1. x  from  x = 1  (m:4)
+      2. y  from  0 = if R > 0 then x else y  (m:5)
+      3. z  from  0 = if mode == 1 then y else z  (m:6)
+
+      M is structurally sound: 3 equations in 3 blocks.
+
+      """
+}
+
+test "a settled `if` can give a parameter's value or an index" {
+  model = """
+    model Ring \{
+      parameter fine = 1, n = if fine == 1 then 4 else 2;
+      unknown x[n];
+      for k in 1:n \{ 2 * x[k] = x[if k == 1 then n else k - 1] + 1; }
+    }
+    """
+  expect report_on(model, is_brief: true)
+    == "Ring is structurally sound: 4 equations in 1 block. The largest has 4 equations.\n"
+}
