@@ -177,6 +177,8 @@ test "drafts get every kind of report" {
     "connection: ",
     "unconnected: ",
     "sum(",
+    " > n then ",
+    " > time and ",
     "der(",
     ", k1 = ",
     "(file2:",

@@ -1,5 +1,6 @@
-// Makes up models that have nested components, arrays, loops, sums and three kinds of connector.
-// A draft has its own types, so that tests can tell what it means without the code that they check.
+// Makes up models that have nested components, arrays, loops, sums, switches and three kinds of
+// connector. A draft has its own types, so that tests can tell what it means without the code that
+// they check.
 import random { Rng }
 
 pub data Connector { name: Text, potentials: List<Text>, flows: List<Text> }
@@ -35,12 +36,14 @@ pub type Term =
   | derivative(List<Segment>)
   | formula(Text, List<Term>)  // with a # in the text for each operand
   | sum(Range, List<Term>)
+  | choice(Whole, List<Term>)  // the first term if the number is above `n`, and else the second
 
 pub type Statement =
   | equation(Text, Term)  // a label, which may be empty, and a formula with an = in it
   | connect(List<List<Segment>>)
   | repeat(Range, List<Statement>)
 
+// No condition here is ever settled.
 const formulas: List<Text> = [
   "R",
   "time",
@@ -51,7 +54,7 @@ const formulas: List<Text> = [
   "(# + # - # + # + #)",
   "exp(#)",
   "curve(#, #)",
-  "(if # > 0 and not # then # else #)",
+  "(if # > time and not time * # then # else #)",
 ]
 
 // The members that lead from a model to a variable or a connector.
@@ -108,6 +111,10 @@ fn Author.term(edit self, counters: [Text], depth: Int) -> Term {
   if choice < 55 {
     range = Range { counter: "j{counters.size}", first: @whole(counters), last: none }
     return :sum(range, [@term(counters + [range.counter], depth - 1)])
+  }
+
+  if choice >= 90 {
+    return :choice(@whole(counters), List.filled_by(2, _ => @term(counters, depth - 1)))
   }
 
   text = if choice < 70 { "R" } else { @pick(formulas) }

@@ -44,6 +44,10 @@ fn Scope.turns(self, range: Range) -> List<Scope> {
   turns
 }
 
+fn Scope.chosen(self, whole: Whole, terms: [Term]) -> Term {
+  if @value(whole) > @n { terms[0] } else { terms[1] }
+}
+
 // The `n` of a member, in a model that has this one.
 fn inner_n(models: [Model], n: Int, member: Member) -> Int {
   match member.content {
@@ -85,6 +89,7 @@ fn Equation.add_mentions(edit self, models: [Model], scope: Scope, term: Term) {
     :derivative(reference) => @derivatives.push(scope.name(models, reference))
     :formula(_, operands) => for operand in operands { @add_mentions(models, scope, operand) }
     :sum(range, terms) => for turn in scope.turns(range) { @add_mentions(models, turn, terms[0]) }
+    :choice(whole, terms) => @add_mentions(models, scope, scope.chosen(whole, terms))
   }
 }
 

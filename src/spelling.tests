@@ -33,6 +33,9 @@ pub fn term_text(term: Term) -> Text {
     :value(reference) => reference_text(reference)
     :derivative(reference) => "der({reference_text(reference)})"
     :sum(range, terms) => "sum({term_text(terms[0])} for {range_text(range)})"
+    :choice(whole, terms) => {
+      "(if {whole_text(whole)} > n then {term_text(terms[0])} else {term_text(terms[1])})"
+    }
     :formula(pattern, operands) => {
       var text = ""
       for at, piece in pattern.split('#').list() {
