@@ -1,12 +1,8 @@
 # Notes
 
 ## Open questions about the spec
-- **Which language are the models written in?** SPEC.md names none, so the program reads a small one of its own. Its connections follow Modelica's rules, but it doesn't read Modelica files.
-- **What does a derivative count as?** SPEC.md doesn't mention time, but batteries charge and warm up. Where `der(x)` appears, `x` is taken as known from the last time step, and `der(x)` is the unknown.
-- **Should an `if` on parameters count only the branch that's taken?** Today both count. So with `m = 1`, the model `x = 1; 0 = if m == 1 then x else y;` passes, though nothing determines `y`. And `T[k] = if k == 1 then 0 else T[k - 1]` is refused for its index 0. Choosing the branch would mend both, but a verdict would then depend on parameters' values.
-- **Should an unknown that's only in a condition count as mentioned?** Today it does, so `y = 1; y = if x > 0 then 1 else 0;` passes, solved for `x`. It could instead count for the solving order, and not for the pairing.
-- **Should a circuit with no ground get a warning?** The example pack passes without its ground, and so does a model that repeats an equation in place of a missing one. A solver would fail on both. Finding those takes more than the structure that SPEC.md asks about.
-- **Should a model of high index pass?** Two cells whose surfaces are joined directly are reported as faulty, with a note, and exit with 1. A solver that reduces the index would accept them.
+- **May an index or a declaration name a variable in a branch that's passed over?** Today `x[if 1 then 2 else y]` is a mistake. Names, what they may be used for and how many indexes they take are checked in every model, before any parameter has a value.
+- **Should a parameter be able to hold a condition?** A comparison isn't a whole number, so after `parameter on = m == 1`, an `if on` isn't settled. `parameter on = if m == 1 then 1 else 0` does settle it.
 - **How large may a model be?** SPEC.md gives no limit, so only each array has one. A mistyped size can use up the memory, and a range such as `1:10^15` runs without end. A limit on the whole model would make those plain mistakes, but would refuse a real model above it.
 
 ## Rules that must always hold
@@ -17,9 +13,14 @@
 5. No block depends on an unknown that's solved in a later block, and every equation is in exactly one block.
 6. Equations share a block only if they must be solved together.
 7. Joining connectors gives each junction just the equations that it needs, however I spell the connections.
+8. A model that's accepted gets the same verdict, parts and blocks as it would with each settled `if` replaced by its chosen branch.
 
 ## Other rules that a user would notice
-- An equation mentions everything in both branches of an `if`, and in its condition, even if that's constant. Nothing is simplified, so `0 * x` mentions `x`.
+- Models are written in the program's own language. Its connections follow Modelica's rules, but it doesn't read Modelica files.
+- An unknown in a condition that isn't settled counts as mentioned, so `y = 1; y = if x > 0 then 1 else 0;` passes, solved for `x`.
+- A settled `and` or `or` is passed over wherever it stands between an `if` and its `then`, even inside a comparison. Elsewhere it isn't, so `z = 1 or x > 0` mentions `x`. Nothing else is simplified, so `0 * x` mentions `x` too.
+- A `sum` is never a whole number, so a comparison with one isn't settled.
+- A missing ground isn't noticed, and nor is an equation that's repeated in place of a missing one.
 - `der` takes one variable. For a second derivative, declare another unknown for the first.
 - The checked model's own inputs count as known, and its own connectors as open on the outside.
 - A junction's potentials are each set equal to those of one connector: the first by name and index, with the model's own before its components'.

@@ -25,8 +25,8 @@ a 3-D grid of a million takes a few seconds.
 
 It looks only at which unknowns each equation mentions. A model that passes can still be singular
 in its numbers, as a circuit with no ground is, or one that says the same thing twice. It also
-passes if an unknown's only equation has it in an `if`'s condition, or in a branch that's never
-taken.
+passes if an unknown's only equation has it in the condition of an `if` that isn't settled, or in a
+branch of one that's never taken.
 
 ## Writing models
 
@@ -68,7 +68,28 @@ taken.
   `+ - * / ^`, `div`, `mod`, `min`, `max` and `abs`.
 - Equations can also use `if … then … else …`, `< <= > >= == !=`, `and`, `or`, `not`, `time`, `pi`,
   `sign`, `sqrt`, `exp`, `log`, `log10`, `atan2`, and `sin`, `cos` and `tan` with their inverse and
-  hyperbolic forms.
+  hyperbolic forms. Comparisons bind tightest, then `not`, then `and`, then `or`.
+
+### Switches and boundaries
+
+    for k in 1:n { T[k] = if k == 1 then 298 else T[k - 1] + 1; }
+
+An `if` whose condition is *settled* counts as its chosen branch alone, for that component and that
+turn of each loop or sum. If the branch is a whole number, so is the `if`, and it can serve in a
+size, an index, a range or a parameter's value. These are settled:
+- a comparison of two whole numbers, and a whole number alone, which is true unless it's 0
+- `not` of something settled, and an `and` or an `or` of two settled sides
+- an `and` with a side that's settled false, and an `or` with a side that's settled true, whatever
+  the other side holds
+
+**Nothing else is settled:** not a variable, `time`, a decimal, a parameter with no value, or a chain
+such as `0 < k < 3`. Write that one as `0 < k and k < 3`. An `if` that isn't settled mentions both
+of its branches, and the rest of its condition.
+
+The branch that isn't taken is passed over, and so is any settled piece of an `if`'s condition. It
+mentions nothing, a `der` in it makes no state, and its indexes and ranges aren't checked. A misspelt
+name there is still a mistake, and so is a parameter that depends on itself. Reports show each
+equation as it was written.
 
 ## What's proved and what's tested
 The proofs start from the expanded model, which lists the variables that were found in each
@@ -94,14 +115,16 @@ run that ends with an answer.
   the same equations and unknowns.
 
 **Only tested:**
-- On generated models, which have several files, nested components, arrays, loops, sums and three
-  kinds of connector:
+- On generated models, which have several files, nested components, arrays, loops, sums, switches
+  and three kinds of connector:
   - that expanding them finds the same equations, unknowns and mentions as a plain version does
   - that the proved stages are put together rightly: that table is the one that's diagnosed, and the
     diagnosis gives the verdict
   - that the report shows the pairs, blocks, parts, states and "Look at" hints that it should, under
     the right names, and that a written equation's place is the line that it's on
   - that reordering the source text leaves the whole report the same, apart from its places
+- On generated conditions: that a model gets the same mentions and verdict as it does with each
+  settled `if` replaced by its chosen branch.
 - Against a plain version: that a junction gets just its equations, however it's spelled, and for
   connectors with several potentials and flows.
 - By examples: mistakes in the source, the rest of the syntax, which `connect` an equation points

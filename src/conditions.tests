@@ -37,9 +37,15 @@ table Kind   | pattern: Str                 | level: Int | operand_level: Int {
 
 data Node { kind: Kind, operands: List<Node> = [] }
 
+fn Node.sum_count(self) -> Int {
+  @operands.sum(operand => operand.sum_count()) + if @kind == :sum { 1 } else { 0 }
+}
+
 fn Node.text(self) -> Text {
+  // A sum can't have the same counter as one inside it.
+  pattern = @kind.pattern.replace("j", "j{@sum_count()}")
   var text = ""
-  for at, piece in @kind.pattern.split('#').list() {
+  for at, piece in pattern.split('#').list() {
     text.add(piece)
     operand = @operands.get(at) else continue
     is_loose = operand.kind.level < @kind.operand_level

@@ -7,7 +7,7 @@ fn Parser.expression(edit self) -> Expr {
   if @peek().text != "or" { return first }
   var operands: List<Expr> = [first]
   while @eat("or") { operands.push(@conjunction()) }
-  Expr { form: :disjunction, operands, place }
+  Expr { form: :disjunction(@is_in_condition), operands, place }
 }
 
 fn Parser.conjunction(edit self) -> Expr {
@@ -16,7 +16,7 @@ fn Parser.conjunction(edit self) -> Expr {
   if @peek().text != "and" { return first }
   var operands: List<Expr> = [first]
   while @eat("and") { operands.push(@inversion()) }
-  Expr { form: :conjunction, operands, place }
+  Expr { form: :conjunction(@is_in_condition), operands, place }
 }
 
 // A run of `not`s makes one expression, so that it takes nothing from the nesting that's allowed
@@ -113,7 +113,9 @@ fn Parser.primary(edit self) -> Expr {
   }
 
   if @eat("if") {
+    was_in_condition = replace(edit @is_in_condition, true)
     condition = @expression()
+    @is_in_condition = was_in_condition
     @need("then")
     chosen = @expression()
     @need("else")

@@ -61,7 +61,9 @@ fn add_mentions(edit equation: Equation, tree: Tree, scope: Scope, expr: Expr) {
       range,
       turn => add_mentions(edit equation, tree, turn, expr.operands[0]),
     )
-    else => for operand in expr.operands { add_mentions(edit equation, tree, scope, operand) }
+    else => for operand in tree.live_operands(scope, expr) {
+      add_mentions(edit equation, tree, scope, operand)
+    }
   }
 }
 

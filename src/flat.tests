@@ -24,6 +24,29 @@ test "an equation mentions each unknown once, and nothing that's known" {
   expect mentions(`unknown x, y, z; 0 = if x > 0 then y else z;`) == "x y z"
 }
 
+// The unknowns that are mentioned by `0 = expression`.
+fn mentioned_by(expression: Str) -> Text {
+  mentions("parameter m = 2, on = m == 2; unknown a, b, c, x[2]; 0 = {expression};")
+}
+
+test mentioned_by {
+  "if m then a else b"                                 => "a"
+  "if not m == 1 then a else b"                        => "a"
+  "if m == 2 or m == 1 and 0 then a else b"            => "a"
+  "if x[3] > 0 or m == 2 then a else b"                => "a"
+  "if c > 0 and (m == 2 or x[3] > 0) then a else b"    => "a b c"
+  "if (m == 2 or x[3] > 0) == (c > 0) then a else b"   => "a b c"
+  "if (if m == 2 then m > 1 else c > 0) then a else b" => "a"
+  "if sum(x[j] for j in 1:2) > 0 then a else b"        => "a b x[1] x[2]"
+  "if sum(1 for j in 1:2) == 2 then a else b"          => "a b"
+  "if m == 2 then a else sum(der(a) for j in 1:pi)"    => "a"
+  "if 0 < m < 3 then a else b"                         => "a b"
+  "if on then a else b"                                => "a b"
+  "if pi > 3 then a else b"                            => "a b"
+  "m == 2 or a > 0"                                    => "a"
+  "if m == 2 then m == 2 or a > 0 else b"              => "a"
+}
+
 test "a state is known in every equation, and its derivative isn't" {
   expect mentions(`unknown x, y; der(x) = y - x; y = x;`) == "der(x) y; y"
   expect mentions(`Load a; der(a.p.v) = a.p.v;`) == "der(a.p.v); a.p.i; a.demand a.p.i"
@@ -86,9 +109,13 @@ fn mistake_in(body: Str) -> Text {
 }
 
 test mistake_in {
-  `unknown x[2]; x[0] = 1;`                      => "2:17 index 0 of `x` is outside 1:2"
-  `unknown x[2]; for k in 1:2 { x[k + 1] = 1; }` => "2:32 index 3 of `x` is outside 1:2, when k = 2"
-  `for k in 1:time {}`                           => "2:12 an index or a range can only use parameters and loop counters"
-  `for k in 1:pi {}`                             => "2:12 this can't be worked out as a whole number"
-  `Load a; connect(a.p, a.p);`                   => "2:22 this connector is connected to itself"
+  `unknown x[2]; x[0] = 1;`                            => "2:17 index 0 of `x` is outside 1:2"
+  `unknown x[2]; for k in 1:2 { x[k + 1] = 1; }`       => "2:32 index 3 of `x` is outside 1:2, when k = 2"
+  `for k in 1:time {}`                                 => "2:12 an index or a range can only use parameters and loop counters"
+  `for k in 1:pi {}`                                   => "2:12 this can't be worked out as a whole number"
+  `for k in 1:if 0 then 1 else pi {}`                  => "2:12 this can't be worked out as a whole number"
+  `unknown x[2]; 0 = if x[3] > 0 and 1 then 1 else 2;` => "2:24 index 3 of `x` is outside 1:2"
+  `0 = if 1 then 0 else z;`                            => "2:22 `z` isn't declared in A"
+  `parameter a = if 1 then 0 else a;`                  => "2:11 this parameter depends on itself: a -> a"
+  `Load a; connect(a.p, a.p);`                         => "2:22 this connector is connected to itself"
 }

@@ -111,7 +111,7 @@ fn Scope.check_expr(edit self, expr: Expr, context: Context) {
       @push_range(range)
     }
     :number(_) | :negation | :arithmetic(_) => {}
-    :comparison(_) | :inversion(_) | :conjunction | :disjunction | :choice => {}
+    :comparison(_) | :inversion(_) | :conjunction(_) | :disjunction(_) | :choice => {}
   }
 
   for operand in expr.operands { @check_expr(operand, context) }

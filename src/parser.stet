@@ -10,7 +10,11 @@ import ./syntax {
 // Deeper nesting is refused, since it could overflow the stack. Long sums don't count as nesting.
 const max_nesting = 500
 
-type Parser { tokens: List<Token>, at: Size = 0 }
+type Parser {
+  tokens: List<Token>,
+  at: Size = 0,
+  is_in_condition: Bool = false,  // between an `if` and its `then`
+}
 
 // The token `ahead` places after the next one, or the end of the file.
 fn Parser.peek(self, ahead: Size = 0) -> read Token { @tokens[min(@at + ahead, @tokens.size - 1)] }

@@ -30,8 +30,8 @@ fn show(expr: Expr) -> Text {
       text + ")"
     }
     :inversion(count) => "({"not ".repeat(count)}{listed})"
-    :conjunction => "({operands.join(" and ")})"
-    :disjunction => "({operands.join(" or ")})"
+    :conjunction(_) => "({operands.join(" and ")})"
+    :disjunction(_) => "({operands.join(" or ")})"
     :choice => "if({listed})"
     :sum(range) => "sum({listed}; {range.counter.text}, {show(range.first)}, {show(range.last)})"
   }

@@ -33,7 +33,8 @@ pub type Statement = equation(Equation) | connect(List<Reference>) | repeat(Rang
 // `text` has no comments, and a single space for each gap.
 pub data Equation { label: Text?, text: Text, left: Expr, right: Expr, place: Place }
 
-// An expression keeps just enough to tell what it mentions, and to work out whole numbers.
+// An expression keeps just enough to tell what it mentions, and to work out whole numbers and
+// conditions.
 pub data Expr { form: Form, operands: List<Expr> = [], place: Place }
 
 pub type Form =
@@ -44,10 +45,10 @@ pub type Form =
   | negation
   | arithmetic(List<Operator>)  // applied from the left, with one between each two operands
   | comparison(List<Relation>)  // with several relations, it's a chain such as `0 < k < 3`
-  | inversion(Size)             // `not`, written this many times in a row
-  | conjunction                 // `and`, of two or more operands
-  | disjunction                 // `or`, likewise
-  | choice                      // an `if`, whose operands are its condition and its two branches
+  | inversion(Size)  // `not`, written this many times in a row
+  | conjunction(is_in_condition: Bool)  // `and`, of two or more operands
+  | disjunction(is_in_condition: Bool)  // `or`, likewise
+  | choice  // an `if`, whose operands are its condition and its two branches
   | sum(Range)
 
 pub table Operator | symbol: Str {

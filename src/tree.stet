@@ -1,4 +1,6 @@
 // Expands a model into all of its components, connectors and variables.
+part settling
+
 import ./library { Library, Template }
 import ./source { Place }
 import ./syntax { Expr, Member, Range, Reference, Role }
@@ -48,28 +50,6 @@ pub fn Tree.mistake(self, scope: Scope, place: Place, message: Str) -> source.Mi
   if not path.is_empty() { text.add(", in {path}") }
   if not scope.counters.is_empty() { text.add(", when {turn_text(scope.counters)}") }
   place.mistake(text)
-}
-
-fn Tree.value(self, scope: Scope, expr: Expr) -> Int? {
-  var operands = List<Int>()
-  for operand in expr.operands { operands.push(try @value(scope, operand)) }
-  match expr.form {
-    :number(value) => value
-    :reference(reference) => if @resolve(scope, reference) is :constant(value) {
-      value
-    } else {
-      none
-    }
-    :call(function) => whole.call(function, operands)
-    :negation => whole.apply(0, :subtract, operands[0])
-    :arithmetic(operators) => {
-      var total = operands[0]
-      for at, operator in operators { total = try whole.apply(total, operator, operands[at + 1]) }
-      total
-    }
-    :derivative(_) | :sum(_) => none
-    :comparison(_) | :inversion(_) | :conjunction | :disjunction | :choice => none
-  }
 }
 
 fn Tree.whole_value(self, scope: Scope, expr: Expr) -> Int {

@@ -1,0 +1,81 @@
+// Works out whole numbers and conditions from parameters and loop counters, and so which branch of
+// an `if` counts.
+part of tree
+
+fn Tree.value(self, scope: Scope, expr: Expr) -> Int? {
+  match expr.form {
+    :number(value) => value
+    :reference(reference) => if @resolve(scope, reference) is :constant(value) {
+      value
+    } else {
+      none
+    }
+    :call(function) => {
+      var arguments = List<Int>()
+      for operand in expr.operands { arguments.push(try @value(scope, operand)) }
+      whole.call(function, arguments)
+    }
+    :negation => whole.apply(0, :subtract, try @value(scope, expr.operands[0]))
+    :arithmetic(operators) => {
+      var total = try @value(scope, expr.operands[0])
+      for at, operator in operators {
+        total = try whole.apply(total, operator, try @value(scope, expr.operands[at + 1]))
+      }
+
+      total
+    }
+    :choice => @value(scope, expr.operands[try @chosen_branch(scope, expr)])
+    :derivative(_) | :sum(_) | :comparison(_) | :inversion(_) | :conjunction(_) | :disjunction(_) =>
+      none
+  }
+}
+
+// A mistake, such as an index that's out of range, doesn't count in what turns out to be passed
+// over. So here it only leaves the number unknown. If it does count, it's met again when the
+// expression is expanded.
+fn Tree.tentative_value(self, scope: Scope, expr: Expr) -> Int? {
+  @value(scope, expr) catch source.Mistake(_) { none }
+}
+
+// Whether a condition holds, or none if it isn't settled.
+fn Tree.truth(self, scope: Scope, expr: Expr) -> Bool? {
+  match expr.form {
+    :comparison([relation]) => {
+      left = try @tentative_value(scope, expr.operands[0])
+      whole.compare(left, relation, try @tentative_value(scope, expr.operands[1]))
+    }
+    :inversion(count) => (try @truth(scope, expr.operands[0])) == (count % 2 == 0)
+    :conjunction(_) => @joint_truth(scope, expr.operands, decisive: false)
+    :disjunction(_) => @joint_truth(scope, expr.operands, decisive: true)
+    :choice => @truth(scope, expr.operands[try @chosen_branch(scope, expr)])
+    else => (try @tentative_value(scope, expr)) != 0
+  }
+}
+
+// One side that's `decisive` settles an `and` or an `or`, whatever the others hold.
+fn Tree.joint_truth(self, scope: Scope, sides: [Expr], decisive: Bool) -> Bool? {
+  var are_all_settled = true
+  for side in sides {
+    truth = @truth(scope, side)
+    if truth == decisive { return decisive }
+    if truth is none { are_all_settled = false }
+  }
+
+  if are_all_settled { not decisive } else { none }
+}
+
+// The position among an `if`'s operands of the branch that's taken, if its condition is settled.
+fn Tree.chosen_branch(self, scope: Scope, choice: Expr) -> Size? {
+  if try @truth(scope, choice.operands[0]) { 1 } else { 2 }
+}
+
+// The operands that aren't passed over.
+pub fn Tree.live_operands(self, scope: Scope, expr: Expr) -> [Expr] {
+  from expr
+
+  match expr.form {
+    :choice if @chosen_branch(scope, expr) is some(at) => expr.operands[at..at + 1]
+    :conjunction(true) | :disjunction(true) if @truth(scope, expr) is not none => []
+    else => expr.operands
+  }
+}
