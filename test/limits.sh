@@ -1,0 +1,17 @@
+#!/bin/sh
+# Tries the limits on a model's size.
+set -eu
+
+# Takes a model, and the limit that its message has to give.
+expect_too_large() {
+  echo "$1" > m.eqs
+  code=0
+  timeout 10 "$PROGRAM" m.eqs > out 2> err || code=$?
+  if [ "$code" != 2 ] || [ -s out ] || ! grep -q "^m.eqs:[0-9]*:[0-9]*: .*too large.* $2" err; then
+    echo "$1: expected it to be too large, but got exit code $code (124 is a timeout): $(cat err)"
+    exit 1
+  fi
+}
+
+expect_too_large 'model M { for k in 1:10^15 { } }' '100,000,000 turns'
+expect_too_large 'model Group { unknown T[46000]; } model Pack { Group g[96000]; }' '5,000,000 variables'
