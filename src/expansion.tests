@@ -12,6 +12,7 @@ pub data Equation {
   counters: List<(Text, Int)> = [],
   values: List<Text> = [],
   derivatives: List<Text> = [],
+  turns: Int = 0,  // of its sums
 }
 
 // `holder` is the path of the component that it's in, and `answerable` that of the one which has to
@@ -22,6 +23,8 @@ pub data Expansion {
   equations: List<Equation> = [],
   variables: List<Variable> = [],     // without the checked model's own inputs
   model_of: Map<Text, Text> = Map(),  // for each component's path
+  elements: Int = 0,                  // variables, connectors and components
+  turns: Int = 0,                     // of loops and sums
 }
 
 data Scope { path: Text, n: Int, counters: List<(Text, Int)> = [] }
@@ -88,7 +91,10 @@ fn Equation.add_mentions(edit self, models: [Model], scope: Scope, term: Term) {
     :value(reference) => @values.push(scope.name(models, reference))
     :derivative(reference) => @derivatives.push(scope.name(models, reference))
     :formula(_, operands) => for operand in operands { @add_mentions(models, scope, operand) }
-    :sum(range, terms) => for turn in scope.turns(range) { @add_mentions(models, turn, terms[0]) }
+    :sum(range, terms) => for turn in scope.turns(range) {
+      @turns += 1
+      @add_mentions(models, turn, terms[0])
+    }
     :choice(whole, terms) => @add_mentions(models, scope, scope.chosen(whole, terms))
   }
 }
@@ -110,12 +116,15 @@ fn Expansion.add_statement(
       }
 
       equation.add_mentions(models, scope, term)
+      @turns += equation.turns
       @equations.push(equation)
       []
     }
     :connect(ends) => [ends.map(end => scope.name(models, end))]
-    :repeat(range, body) => scope.turns(range)
-      .flat_map(turn => { body.flat_map(inner => @add_statement(models, turn, inner)) })
+    :repeat(range, body) => scope.turns(range).flat_map(turn => {
+      @turns += 1
+      body.flat_map(inner => @add_statement(models, turn, inner))
+    })
   }
 }
 
@@ -172,12 +181,14 @@ fn Expansion.add_component(
   var own = List<Port>(), inner = List<Port>()
   for member in model.members.sorted_by(member => member.name[..]) {
     for name in scope.elements(member) {
+      @elements += 1
       match member.content {
         :unknown => @variables.push(Variable { name, holder, answerable: holder })
         :input => if not holder.is_empty() {
           @variables.push(Variable { name, holder, answerable: parent })
         }
         :connector(kind) => {
+          @elements += connectors[kind].members().size
           own.push(Port { name, kind, is_own: true })
           for each in connectors[kind].potentials {
             @variables.push(Variable { name: "{name}.{each}", holder, answerable: holder })
