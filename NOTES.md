@@ -3,7 +3,6 @@
 ## Open questions about the spec
 - **May an index or a declaration name a variable in a branch that's passed over?** Today `x[if 1 then 2 else y]` is a mistake. Names, what they may be used for and how many indexes they take are checked in every model, before any parameter has a value.
 - **Should a parameter be able to hold a condition?** A comparison isn't a whole number, so after `parameter on = m == 1`, an `if on` isn't settled. `parameter on = if m == 1 then 1 else 0` does settle it.
-- **How large may a model be?** SPEC.md gives no limit, so only each array has one. A mistyped size can use up the memory, and a range such as `1:10^15` runs without end. A limit on the whole model would make those plain mistakes, but would refuse a real model above it.
 
 ## Rules that must always hold
 1. Each equation is paired with at most one unknown, which it mentions, and each unknown with at most one equation.
@@ -14,6 +13,7 @@
 6. Equations share a block only if they must be solved together.
 7. Joining connectors gives each junction just the equations that it needs, however I spell the connections.
 8. A model that's accepted gets the same verdict, parts and blocks as it would with each settled `if` replaced by its chosen branch.
+9. Whether a model is too large never depends on the order of its source.
 
 ## Other rules that a user would notice
 - Models are written in the program's own language. Its connections follow Modelica's rules, but it doesn't read Modelica files.
@@ -34,5 +34,7 @@
 - Connecting a connector to itself is a mistake, and so is a model that contains itself. Repeating a connection or a label isn't.
 - A line ends with LF, CR LF or CR, and nothing else ends a `//` comment.
 - Names are compared after Unicode composition (NFC), and case matters.
-- Expressions and loops can each nest 500 deep, which keeps them within the stack. An array can have 2^30 elements, but memory is likely to run out first. That exits with 102, unless the system kills the program before then.
+- Expressions and loops can each nest 500 deep, which keeps them within the stack.
+- The checked model itself and parameters don't count toward the 5,000,000 variables, connectors and components. Inputs and a connector's variables do. A model that's over several limits is told of one, and one that also has another mistake may be told of that instead.
+- A model within the limits can still need several GB. Running out of memory exits with 102, unless the system kills the program before then.
 - A closed output pipe ends the program quietly with 141.

@@ -23,6 +23,13 @@ It exits with 0 if the model is sound, 1 if it isn't, 2 if the input can't be re
 3 if the report couldn't be written. A pack of a million equations takes about 1.5 s and 750 MB, and
 a 3-D grid of a million takes a few seconds.
 
+A model is too large, and is refused with 2, if its expansion would have more than:
+- 5,000,000 variables, connectors and components, counted together, or
+- 5,000,000 equations, including those for connections, or
+- 100,000,000 turns of loops and sums, counted together.
+
+What's passed over in an `if` doesn't count. The message points to a place that adds to the count.
+
 It looks only at which unknowns each equation mentions. A model that passes can still be singular
 in its numbers, as a circuit with no ground is, or one that says the same thing twice. It also
 passes if an unknown's only equation has it in the condition of an `if` that isn't settled, or in a
@@ -122,6 +129,7 @@ run that ends with an answer.
     diagnosis gives the verdict
   - that the report shows the pairs, blocks, parts, states and "Look at" hints that it should, under
     the right names, and that a written equation's place is the line that it's on
+  - that a model is too large just if it's over a limit, in any order of its source
   - that reordering the source text leaves the whole report the same, apart from its places
 - On generated conditions: that a model gets the same mentions and verdict as it does with each
   settled `if` replaced by its chosen branch.

@@ -1,4 +1,5 @@
 // Turns a model into one flat list of equations and one of unknowns.
+import ./census
 import ./equation { Equation }
 import ./incidence { Incidence }
 import ./junctions { End }
@@ -154,7 +155,9 @@ pub fn flatten(library: Library, chosen: Str?) -> Model {
   from library
 
   names.check(library)
-  expanded = tree.expand(library, library.root(chosen))
+  root = library.root(chosen)
+  census.check(library, root)
+  expanded = tree.expand(library, root)
   var equations = List<Equation>()
   for instance in expanded.order {
     if not expanded.instances[instance].is_connector() {

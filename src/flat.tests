@@ -111,6 +111,7 @@ fn mistake_in(body: Str) -> Text {
 test mistake_in {
   `unknown x[2]; x[0] = 1;`                            => "2:17 index 0 of `x` is outside 1:2"
   `unknown x[2]; for k in 1:2 { x[k + 1] = 1; }`       => "2:32 index 3 of `x` is outside 1:2, when k = 2"
+  `unknown x[2^62, 9, 0]; x[2^62, 9, 1] = 1;`          => "2:35 index 1 of `x` is outside 1:0"
   `for k in 1:time {}`                                 => "2:12 an index or a range can only use parameters and loop counters"
   `for k in 1:pi {}`                                   => "2:12 this can't be worked out as a whole number"
   `for k in 1:if 0 then 1 else pi {}`                  => "2:12 this can't be worked out as a whole number"

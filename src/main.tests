@@ -91,6 +91,13 @@ test "input that can't be checked exits with 2" with scenarios {
       == refusal("stdin:2:1: unexpected character `?` (U+003F)")
     expect run_command("parts")
       == refusal("eqcheck: choose a model with --model: Cell, CoolingPlate, Ground, Resistor")
+    expect run_command(
+      "-",
+      input: "model Group \{ unknown T[46000]; }\nmodel Pack \{ Group g[96000]; }",
+    )
+      == refusal(
+        "stdin:1:23: this makes the model too large, with over 5,000,000 variables, connectors and components; it's expanded 96,000 times"
+      )
     expect run_command("").exit_code == 2
     expect run_command("--help").stdout.contains("usage")
   })

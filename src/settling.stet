@@ -33,7 +33,7 @@ fn Tree.value(self, scope: Scope, expr: Expr) -> Int? {
 // A mistake, such as an index that's out of range, doesn't count in what turns out to be passed
 // over. So here it only leaves the number unknown. If it does count, it's met again when the
 // expression is expanded.
-fn Tree.tentative_value(self, scope: Scope, expr: Expr) -> Int? {
+pub fn Tree.tentative_value(self, scope: Scope, expr: Expr) -> Int? {
   @value(scope, expr) catch source.Mistake(_) { none }
 }
 

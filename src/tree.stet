@@ -3,17 +3,14 @@ part settling
 
 import ./library { Library, Template }
 import ./source { Place }
-import ./syntax { Expr, Member, Range, Reference, Role }
+import ./syntax { Expr, Member, Range, Reference, Role, Segment }
 import ./whole
-
-// This is far more than fits in memory, and keeps the product of an array's sizes in range.
-const max_array_size = 1 << 30
 
 // What a reference stands for. An array's elements have consecutive numbers.
 pub type Target = constant(Int?) | variable(Size) | instance(Size)
 
 // A member of one instance. For an array, `first` is its first element.
-type Slot { first: Target, sizes: List<Size> = [] }
+pub data Slot { first: Target, sizes: List<Int> = [] }
 
 // A component or a connector. The root is the model that's being checked, and its path is empty.
 pub type Instance {
@@ -31,6 +28,7 @@ pub type Tree {
   pub readonly instances: List<Instance>,
   pub readonly variables: List<Variable> = [],
   pub readonly order: List<Size> = [],  // of the instances: depth first, by name and then index
+  is_outline: Bool,
 }
 
 pub const root: Size = 0
@@ -67,7 +65,8 @@ pub fn Tree.for_each_turn(self, scope: Scope, range: Range, visit: fn(Scope) fai
   }
 }
 
-fn Tree.element(self, scope: Scope, slot: Slot, segment: syntax.Segment) -> Target {
+// How many elements of an array come before the one that a segment names.
+pub fn Tree.offset(self, scope: Scope, slot: Slot, segment: Segment) -> Int {
   var offset = 0
   for dimension, expr in segment.indexes {
     index = @whole_value(scope, expr)
@@ -76,9 +75,16 @@ fn Tree.element(self, scope: Scope, slot: Slot, segment: syntax.Segment) -> Targ
       fail @mistake(scope, expr.place, "index {index} of `{segment.name.text}` is outside 1:{size}")
     }
 
-    offset = offset * size + index - 1
+    // An empty array's other sizes can be too large to multiply, and one of its indexes will fail.
+    if not slot.sizes.has(0) { offset = offset * size + index - 1 }
   }
 
+  offset
+}
+
+fn Tree.element(self, scope: Scope, slot: Slot, segment: Segment) -> Target {
+  offset = @offset(scope, slot, segment)
+  if @is_outline { return slot.first }
   match slot.first {
     :constant(value) => :constant(value)
     :variable(first) => :variable(first + offset)
@@ -96,11 +102,15 @@ pub fn Tree.resolve(self, scope: Scope, reference: Reference) -> Target {
       return :constant(scope.counters.first_where(((name, _)) => name == segment.name.text)?.1)
     }
 
-    slot = instance.slots[position] else panic("a member is expanded before it's used")
-    target = @element(scope, slot, segment)
+    target = @element(scope, instance.slot(position), segment)
   }
 
   target
+}
+
+// A member, which is given by its position in the template.
+pub fn Instance.slot(self, position: Size) -> read Slot {
+  @slots[position] else panic("a member is expanded before it's used")
 }
 
 pub fn Instance.is_connector(self) -> Bool { @template.kind == :connector }
@@ -116,7 +126,7 @@ fn Instance.new(template: Template, parent: Size?, place: Place) -> Instance {
 }
 
 // The full names of a member's elements, with the last index changing fastest.
-fn element_names(path: Str, name: Str, sizes: [Size]) -> List<Text> {
+fn element_names(path: Str, name: Str, sizes: [Int]) -> List<Text> {
   whole_name = if path.is_empty() { "{name}" } else { "{path}.{name}" }
   if sizes.is_empty() { return [whole_name] }
   if sizes.has(0) { return [] }
@@ -129,23 +139,14 @@ fn element_names(path: Str, name: Str, sizes: [Size]) -> List<Text> {
   names
 }
 
-fn Tree.sizes(self, scope: Scope, member: Member) -> List<Size> {
-  var sizes = List<Size>(), elements = 1
+fn Tree.sizes(self, scope: Scope, member: Member) -> List<Int> {
+  var sizes = List<Int>()
   for expr in member.sizes {
     size = @whole_value(scope, expr)
     if size < 0 {
       fail @mistake(scope, expr.place, "an array can't have {size} elements")
     }
 
-    if size > max_array_size or elements * size > max_array_size {
-      fail @mistake(
-        scope,
-        expr.place,
-        "an array can't have over {max_array_size.with_commas()} elements",
-      )
-    }
-
-    elements *= size
     sizes.push(size)
   }
 
@@ -173,9 +174,13 @@ fn Tree.add_members(edit self, library: Library, scope: Scope) {
 
   id = scope.instance
   template = @instances[id].template
+
+  // an outline's children, by their models and settings
+  var alike = Map<(Text, List<Slot?>), Size>()
   for position, member in template.members {
     sizes = @sizes(scope, member)
-    names = element_names(@instances[id].path, member.name.text, sizes)
+    kept_sizes = if @is_outline { sizes.map(size => min(size, 1)) } else { sizes }
+    names = element_names(@instances[id].path, member.name.text, kept_sizes)
     match member.content {
       :parameter(_) => {}
       :variable(role) => {
@@ -183,13 +188,19 @@ fn Tree.add_members(edit self, library: Library, scope: Scope) {
         for name in take names { @variables.push(Variable { name, role, instance: id }) }
       }
       :instance(of, settings) => {
-        @instances[id].slots[position] = Slot { first: :instance(@instances.size), sizes }
         var child = Instance.new(library.template(of), id, member.name.place)
         for setting in settings {
           slot = Slot { first: :constant(@value(scope, setting.value)) }
           child.slots[child.template.positions[setting.parameter.text]] = slot
         }
 
+        var first = @instances.size
+        if @is_outline and not names.is_empty() {
+          first = alike.get_or_insert((of.text, child.slots), first)
+        }
+
+        @instances[id].slots[position] = Slot { first: :instance(first), sizes }
+        if first < @instances.size { continue }
         for path in take names {
           @instances[id].children.push(@instances.size)
           @instances.push(Instance { ..child, path })
@@ -199,16 +210,42 @@ fn Tree.add_members(edit self, library: Library, scope: Scope) {
   }
 }
 
-// The library's names have to have been checked.
-pub fn expand(library: Library, model: Template) -> Tree {
-  var tree = Tree { instances: [Instance.new(model, none, model.name.place)] }
+// Calls `visit` with each instance and its number, before any of its children is expanded.
+fn grow(
+  library: Library,
+  model: Template,
+  is_outline: Bool,
+  visit: fn(Size, Instance) fails source.Mistake,
+) -> Tree {
+  from library, model
+
+  var tree = Tree { instances: [Instance.new(model, none, model.name.place)], is_outline }
   var waiting: List<Size> = [root]
   while waiting.pop() is some(instance) {
     tree.order.push(instance)
     tree.set_parameters(Scope { instance })
     tree.add_members(library, Scope { instance })
+    visit(instance, tree.instances[instance])
     for child in reverse tree.instances[instance].children { waiting.push(child) }
   }
 
   tree
+}
+
+// The library's names and the model's size have to have been checked.
+pub fn expand(library: Library, model: Template) -> Tree {
+  grow(library, model, is_outline: false, (_, _) => {})
+}
+
+// Expands only the first element of each array, and the first of an instance's children that have
+// the same model and settings. A reference to any of the others leads to that one. There can still
+// be too many, so `visit` sees each instance as it's expanded, and can fail.
+pub fn outline(
+  library: Library,
+  model: Template,
+  visit: fn(Size, Instance) fails source.Mistake,
+) -> Tree {
+  from library, model
+
+  grow(library, model, is_outline: true, visit)
 }

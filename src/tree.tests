@@ -1,3 +1,4 @@
+import ./census
 import ./mistakes { mistake_of }
 import ./names
 import ./parser
@@ -12,6 +13,7 @@ const parts = """
 fn variables(body: Str) -> Text {
   library = Library.new(parser.parse(0, "model A \{\n{body} }\n{parts}"))
   names.check(library)
+  census.check(library, library.root("A"))
   expand(library, library.root("A")).variables.map(variable => variable.name).join(" ")
 }
 
@@ -19,6 +21,7 @@ test variables {
   `unknown b, a; input c; parameter R = 0.5, C;` => "a b c"
   `unknown T[2, 3];`                             => "T[1,1] T[1,2] T[1,3] T[2,1] T[2,2] T[2,3]"
   `unknown T[3, 0]; Cell cell[0];`               => ""
+  `unknown T[2 ^ 62, 2 ^ 62, 0];`                => ""
   `Cell c[2]; unknown z;`                        => "z c[1].soc c[1].p.i c[1].p.v c[2].soc c[2].p.i c[2].p.v"
   `unknown x[if 1 < 2 then 1 else 2];`           => "x[1]"
   `Row r(twice = if m then 1 / 0 else 1); parameter m = 0;` => "r.x[1]"
@@ -34,8 +37,8 @@ fn mistake_in(body: Str) -> Text {
 test mistake_in {
   `unknown x[if 1 < 2.5 then 1 else 2];` => "2:11 this can't be worked out as a whole number"
   `unknown x[1 < 2];`                    => "2:11 this can't be worked out as a whole number"
+  `unknown x[2 ^ 20, 2 ^ 20];`           => "2:9 this makes the model too large, with over 5,000,000 variables, connectors and components"
   `unknown x[-1];`                       => "2:11 an array can't have -1 elements"
-  `unknown x[2 ^ 20, 2 ^ 20];`           => "2:19 an array can't have over 1,073,741,824 elements"
   `unknown x[n]; parameter n;`           => "2:11 this can't be worked out as a whole number"
   `unknown x[3 / 2];`                    => "2:11 this can't be worked out as a whole number"
   `Row r(n = 1.5);`                      => "4:55 this can't be worked out as a whole number, in r"

@@ -15,3 +15,9 @@ expect_too_large() {
 
 expect_too_large 'model M { for k in 1:10^15 { } }' '100,000,000 turns'
 expect_too_large 'model Group { unknown T[46000]; } model Pack { Group g[96000]; }' '5,000,000 variables'
+expect_too_large 'model M { for i in 1:10^6 { for j in 1:i { 0 = 0; } } }' '5,000,000 equations'
+expect_too_large 'model M { unknown x; 0 = sum(sum(x for j in 1:10^4) for i in 1:10^4); }' '100,000,000 turns'
+
+# There's no array here, but each model holds two of the next.
+doubling=$(for n in $(seq 1 60); do echo "model L$n { L$((n + 1)) a, b; }"; done)
+expect_too_large "$doubling model L61 {}" '5,000,000 variables'

@@ -1,0 +1,231 @@
+// Refuses a model that's too large, before it's expanded.
+//
+// An array's elements are all alike, and so are the turns of most loops. So one of each is looked
+// at, and `copies` says how many it stands for.
+//
+// A range or an index that can't be worked out is left for the expansion to report. Failing at it
+// here would let the order of the source decide whether a model is too large.
+import ./library { Library, Template }
+import ./source { Mistake, Place }
+import ./syntax { Expr, Range, Statement }
+import ./tree { Instance, Scope, Tree }
+
+table Measure | limit: Int  | noun: Str {
+  elements    | 5_000_000   | "variables, connectors and components"
+  equations   | 5_000_000   | "equations"
+  turns       | 100_000_000 | "turns of loops and sums"
+}
+
+type Tally { measure: Measure, total: Int = 0 }
+
+// Counts something that adds `amount` each time it's expanded.
+fn Tally.add(edit self, amount: i128, copies: Int, place: Place) {
+  claim fails == (old @total + amount * copies > @measure.limit)
+  claim if succeeds { @total == old @total + amount * copies }
+
+  total = @total + amount * copies
+  if total > @measure.limit {
+    limit = "{@measure.limit.with_commas()} {@measure.noun}"
+    repeats = if copies > 1 { "; it's expanded {copies.with_commas()} times" } else { "" }
+    fail place.mistake("this makes the model too large, with over {limit}{repeats}")
+  }
+
+  @total = Int(total)
+}
+
+// An array with more elements than an Int can hold is given the most that it can.
+fn element_count(sizes: [Int]) -> Int {
+  var count = 1
+  for size in sizes { count = count.saturating_mul(size) }
+  count
+}
+
+fn has_sum(expr: Expr) -> Bool { expr.form is :sum(_) or expr.operands.any(has_sum) }
+
+fn reads(expr: Expr, counter: Str) -> Bool {
+  :reference(reference) = expr.form else return expr.operands.any(each => reads(each, counter))
+  reference.segments.any(segment => {
+    segment.name.text == counter or segment.indexes.any(index => reads(index, counter))
+  })
+}
+
+fn range_reads(range: Range, counter: Str) -> Bool {
+  reads(range.first, counter) or reads(range.last, counter)
+}
+
+// Whether a counter's value could change how many turns an expression's sums take.
+fn sums_vary(expr: Expr, counter: Str) -> Bool {
+  varies_here = match expr.form {
+    :sum(range) => range_reads(range, counter)
+    :choice => has_sum(expr) and reads(expr.operands[0], counter)
+    :conjunction(_) | :disjunction(_) => has_sum(expr) and reads(expr, counter)
+    else => false
+  }
+
+  varies_here or expr.operands.any(operand => sums_vary(operand, counter))
+}
+
+// Whether a counter's value could change how many turns and equations some statements come to.
+fn statements_vary(statements: [Statement], counter: Str) -> Bool {
+  statements.any(statement => match statement {
+    :equation(equation) => sums_vary(equation.left, counter) or sums_vary(equation.right, counter)
+    :connect(_) => false
+    :repeat(range, body) => range_reads(range, counter) or statements_vary(body, counter)
+  })
+}
+
+type Census {
+  outline: read Tree,
+  equations: Tally = Tally { measure: :equations },
+  turns: Tally = Tally { measure: :turns },
+  bad_ranges: Int = 0,  // how many couldn't be worked out
+}
+
+// Counts a loop's turns, and then has `add_body` count what's in them.
+fn Census.add_loop(
+  edit self,
+  edit scope: Scope,
+  copies: Int,
+  range: Range,
+  does_vary: Bool,
+  add_body: fn(edit Census, edit Scope, Int) fails Mistake,
+) {
+  bounds =
+    (@outline.tentative_value(scope, range.first), @outline.tentative_value(scope, range.last))
+  (some(first), some(last)) = bounds else {
+    @bad_ranges += 1
+    return
+  }
+
+  if last < first { return }
+  @turns.add(i128(last) - first + 1, copies, range.counter.place)
+
+  (last_visited, body_copies) = if does_vary {
+    (last, copies)
+  } else {
+    (first, copies * (last - first + 1))
+  }
+
+  earlier_bad_ranges = @bad_ranges
+  scope.counters.push((range.counter.text, first))
+  for value in first..=last_visited {
+    scope.counters[scope.counters.size - 1].1 = value
+    add_body(edit self, edit scope, body_copies)
+
+    // The expansion won't get past this turn either.
+    if @bad_ranges > earlier_bad_ranges { break }
+  }
+
+  _ = scope.counters.pop()
+}
+
+fn Census.add_sums(edit self, edit scope: Scope, copies: Int, expr: Expr) {
+  if expr.form is :sum(range) {
+    term = expr.operands[0]
+    does_vary = sums_vary(term, range.counter.text)
+    @add_loop(edit scope, copies, range, does_vary, (edit census, edit turn, count) => {
+      census.add_sums(edit turn, count, term)
+    })
+  } else {
+    for operand in @outline.live_operands(scope, expr) { @add_sums(edit scope, copies, operand) }
+  }
+}
+
+fn Census.add_statements(edit self, edit scope: Scope, copies: Int, statements: [Statement]) {
+  for statement in statements {
+    match statement {
+      :equation(equation) => {
+        @equations.add(1, copies, equation.place)
+        @add_sums(edit scope, copies, equation.left)
+        @add_sums(edit scope, copies, equation.right)
+      }
+      :connect(_) => {}
+      :repeat(range, body) => {
+        does_vary = statements_vary(body, range.counter.text)
+        @add_loop(edit scope, copies, range, does_vary, (edit census, edit turn, count) => {
+          census.add_statements(edit turn, count, body)
+        })
+      }
+    }
+  }
+}
+
+fn joins_own_connector(statement: Statement) -> Bool {
+  match statement {
+    :equation(_) => false
+    :connect(ends) => ends.any(end => end.segments.size == 1)
+    :repeat(_, body) => body.any(joins_own_connector)
+  }
+}
+
+// Finds which of an instance's own connectors some statements join. Each is given as a member's
+// position, and an offset in its array.
+fn find_joined(
+  edit joined: Set<(Size, Int)>,
+  outline: Tree,
+  scope: Scope,
+  statements: [Statement],
+) {
+  instance = outline.instances[scope.instance]
+  for statement in statements {
+    match statement {
+      :equation(_) => {}
+      :connect(ends) => for end in ends {
+        [own] = end.segments else continue
+        position = instance.template.positions[own.name.text]
+        joined.add((position, outline.offset(scope, instance.slot(position), own)))
+      }
+      :repeat(range, body) => if joins_own_connector(statement) {
+        outline.for_each_turn(scope, range, turn => find_joined(edit joined, outline, turn, body))
+      }
+    }
+  }
+}
+
+// One side of a connector brings an equation for each flow, whether it's left open or however many
+// others share its junction.
+fn Census.add_side(edit self, connector: Instance, copies: Int) {
+  flows = connector.template.members.count(member => member.content == :variable(:flow))
+  @equations.add(flows, copies, connector.place)
+}
+
+// Every connector's outer side counts, and its inner side if its own model joins it.
+fn Census.add_connections(edit self, id: Size, copies: Int) {
+  outline = @outline
+  instance = outline.instances[id]
+  if instance.is_connector() { return @add_side(instance, copies) }
+
+  var joined = Set<(Size, Int)>()
+  statements = instance.template.statements
+  find_joined(edit joined, outline, Scope { instance: id }, statements) catch Mistake(_) { return }
+  for (position, _) in joined {
+    :instance(connector) = instance.slot(position).first else panic("an end is a connector")
+    @add_side(outline.instances[connector], copies)
+  }
+}
+
+// The library's names have to have been checked.
+pub fn check(library: Library, model: Template) {
+  var elements = Tally { measure: :elements }, copies_of: List<Int> = [1]
+  outline = tree.outline(library, model, (id, instance) => {
+    for position, member in instance.template.members {
+      if member.content is :parameter(_) { continue }
+      slot = instance.slot(position)
+      count = element_count(slot.sizes)
+      elements.add(count, copies_of[id], member.name.place)
+      if slot.first is :instance(child) and count > 0 {
+        copies_of.grow_to(child + 1, 0)
+        copies_of[child] += count * copies_of[id]
+      }
+    }
+  })
+
+  var census = Census { outline }
+  for id, instance in outline.instances {
+    var scope = Scope { instance: id }
+    census.add_statements(edit scope, copies_of[id], instance.template.statements)
+  }
+
+  // These come last, since finding them takes whole loops, which are now known to end soon.
+  for id, copies in copies_of { census.add_connections(id, copies) }
+}
