@@ -47,15 +47,26 @@ spec fn is_root_input(tree: Tree, id: Int) -> Bool {
 // What one instance's statements come to, with their loops unrolled.
 type Unrolled { equations: List<Equation> = [], connects: List<List<End>> = [] }
 
+// A loop can name the same things on each of millions of turns. So a list has its repeats merged
+// once it's clearly longer than the number of different things that it could hold.
+fn is_worth_merging(size: Size, most_different: Size) -> Bool { size > 2 * most_different + 1000 }
+
+fn add_mention(edit mentions: List<Size>, tree: Tree, variable: Size) {
+  mentions.push(variable)
+  if is_worth_merging(mentions.size, tree.variables.size) {
+    mentions = sorted_without_repeats(mentions)
+  }
+}
+
 fn add_mentions(edit equation: Equation, tree: Tree, scope: Scope, expr: Expr) {
   match expr.form {
     :reference(reference) => if tree.resolve(scope, reference) is :variable(id) {
-      equation.values.push(id)
+      add_mention(edit equation.values, tree, id)
     }
     :derivative(reference) => {
       :variable(id) =
         tree.resolve(scope, reference) else panic("`der` was checked to have a variable")
-      equation.derivatives.push(id)
+      add_mention(edit equation.derivatives, tree, id)
     }
     :sum(range) => tree.for_each_turn(
       scope,
@@ -101,7 +112,12 @@ fn Unrolled.add(edit self, tree: Tree, scope: Scope, statements: [Statement]) {
         add_mentions(edit equation, tree, scope, written.right)
         @equations.push(equation)
       }
-      :connect(references) => @connects.push(resolve_ends(tree, scope, references))
+      :connect(references) => {
+        @connects.push(resolve_ends(tree, scope, references))
+        if is_worth_merging(@connects.size, tree.instances.size) {
+          @connects = junctions.group(@connects)
+        }
+      }
       :repeat(range, body) => tree.for_each_turn(scope, range, turn => @add(tree, turn, body))
     }
   }

@@ -70,6 +70,15 @@ test "a connector joins one junction inside its component, and another outside" 
   ]
 }
 
+test "thousands of repeats come to the same as one" {
+  model = """
+    Load a[4]; unknown x[3], y[3];
+    0 = sum(x[min(k, 2)] + der(y[min(k, 2)]) for k in 1:#) + x[3];
+    for k in 1:# \{ connect(a[min(k, 2)].p, a[3].p); }
+    """
+  expect mentions(model.replace("#", "5000")) == mentions(model.replace("#", "2"))
+}
+
 test "equations are numbered alike in any order" {
   first = `for k in 1:1 { x[k] = 0; }`
   second = `for k in 2:3 { x[k] = 0; }`

@@ -11,8 +11,9 @@ import ./tree { Tree }
 pub data End { connector: Size, place: Place }
 
 // Groups the connectors into junctions. Those and their ends are in the order of the connectors'
-// numbers. An end has the place where its connector is first named.
-fn group(connects: [List<End>]) -> List<List<End>> {
+// numbers. An end has the place where its connector is first named. So the result can stand in
+// for the connects that it came from.
+pub fn group(connects: [List<End>]) -> List<List<End>> {
   var ends = connects.flat_map(connect => connect)
   ends.sort_by(end => (end.connector, end.place))
   ends.dedup_by(end => end.connector)

@@ -21,3 +21,19 @@ expect_too_large 'model M { unknown x; 0 = sum(sum(x for j in 1:10^4) for i in 1
 # There's no array here, but each model holds two of the next.
 doubling=$(for n in $(seq 1 60); do echo "model L$n { L$((n + 1)) a, b; }"; done)
 expect_too_large "$doubling model L61 {}" '5,000,000 variables'
+
+# Takes a model, and the start of its verdict.
+expect_checked() {
+  echo "$1" > m.eqs
+  "$PROGRAM" --brief m.eqs > out 2> err || true
+  if ! tail -n 1 out | grep -q "^$2"; then
+    echo "$1: expected '$2', but got: $(cat out err)"
+    exit 1
+  fi
+}
+
+# The first is exactly at two of the limits, and the second at the other.
+expect_checked 'model M { unknown x[5000000]; for k in 1:5000000 { x[k] = 1; } }' \
+  'M is structurally sound: 5,000,000 equations'
+expect_checked 'model M { unknown x; 0 = sum(x for k in 1:10^8); }' \
+  'M is structurally sound: 1 equation'
