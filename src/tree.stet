@@ -58,10 +58,10 @@ fn Tree.whole_value(self, scope: Scope, expr: Expr) -> Int {
 // Calls `visit` for each turn of a loop.
 pub fn Tree.for_each_turn(self, scope: Scope, range: Range, visit: fn(Scope) fails source.Mistake) {
   var inner = copy scope
+  inner.counters.push((range.counter.text, 0))
   for value in @whole_value(scope, range.first)..=@whole_value(scope, range.last) {
-    inner.counters.push((range.counter.text, value))
+    inner.counters[scope.counters.size].1 = value
     visit(inner)
-    _ = inner.counters.pop()
   }
 }
 
@@ -93,15 +93,18 @@ fn Tree.element(self, scope: Scope, slot: Slot, segment: Segment) -> Target {
 }
 
 pub fn Tree.resolve(self, scope: Scope, reference: Reference) -> Target {
+  // A counter can't have a member's name, and is quicker to find.
+  for (name, value) in scope.counters {
+    if name == reference.segments[0].name.text { return :constant(value) }
+  }
+
   var target = Target.instance(scope.instance)
   for segment in reference.segments {
     :instance(holder) = target else panic("only an instance has members")
     instance = @instances[holder]
-    position = instance.template.positions.get(segment.name.text) else {
-      // It's a loop counter, or else `time` or `pi`.
-      return :constant(scope.counters.first_where(((name, _)) => name == segment.name.text)?.1)
-    }
 
+    // A name that's neither a counter nor a member is `time` or `pi`.
+    position = instance.template.positions.get(segment.name.text) else return :constant(none)
     target = @element(scope, instance.slot(position), segment)
   }
 
@@ -175,7 +178,7 @@ fn Tree.add_members(edit self, library: Library, scope: Scope) {
   id = scope.instance
   template = @instances[id].template
 
-  // an outline's children, by their models and settings
+  // In an outline, this finds an earlier child with the same model and settings.
   var alike = Map<(Text, List<Slot?>), Size>()
   for position, member in template.members {
     sizes = @sizes(scope, member)
