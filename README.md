@@ -29,6 +29,8 @@ A model is too large, and is refused with 2, if its expansion would have more th
 - 100,000,000 turns of loops and sums, counted together.
 
 What's passed over in an `if` doesn't count. The message points to a place that adds to the count.
+It usually comes at once, but millions of turns whose inner ranges differ take a few seconds to
+count. A model of 5,000,000 equations needs over 2 GB.
 
 It looks only at which unknowns each equation mentions. A model that passes can still be singular
 in its numbers, as a circuit with no ground is, or one that says the same thing twice. It also
@@ -99,9 +101,9 @@ name there is still a mistake, and so is a parameter that depends on itself. Rep
 equation as it was written.
 
 ## What's proved and what's tested
-The proofs start from the expanded model, which lists the variables that were found in each
-equation. They end at the diagnosis, which gives equations and unknowns by number. They cover every
-run that ends with an answer.
+Apart from the last one below, the proofs start from the expanded model, which lists the variables
+that were found in each equation. They end at the diagnosis, which gives equations and unknowns by
+number. They cover every run that ends with an answer.
 
 **Proved:**
 - Every variable but the checked model's own inputs is one unknown, and is a state just if its
@@ -120,6 +122,8 @@ run that ends with an answer.
   twice, even in parts of different kinds.
 - However the table's equations and unknowns are reordered, the parts are the same, and each lists
   the same equations and unknowns.
+- A running count of a model's size is refused just when it goes over its limit. Finding what to add
+  to it is only tested.
 
 **Only tested:**
 - On generated models, which have several files, nested components, arrays, loops, sums, switches
@@ -138,7 +142,8 @@ run that ends with an answer.
 - By examples: mistakes in the source, the rest of the syntax, which `connect` an equation points
   to, the high-index hint and exit codes.
 - That the program gives an answer at all, and doesn't panic or run forever: on all of the above,
-  and up to a million equations.
+  and on a model at each limit.
+- That a runaway size is refused within seconds: by examples.
 - That its time follows the model's size: on drawn grids of one to three dimensions.
 
 src/checker.stet shows the stages in order. src/diagnosis.stet, src/guarantees.stet and
