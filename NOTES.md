@@ -1,8 +1,7 @@
 # Notes
 
 ## Open questions about the spec
-- **May an index or a declaration name a variable in a branch that's passed over?** Today `x[if 1 then 2 else y]` is a mistake. Names, what they may be used for and how many indexes they take are checked in every model, before any parameter has a value.
-- **Should a parameter be able to hold a condition?** A comparison isn't a whole number, so after `parameter on = m == 1`, an `if on` isn't settled. `parameter on = if m == 1 then 1 else 0` does settle it.
+None.
 
 ## Rules that must always hold
 1. Each equation is paired with at most one unknown, which it mentions, and each unknown with at most one equation.
@@ -14,11 +13,16 @@
 7. Joining connectors gives each junction just the equations that it needs, however I spell the connections.
 8. A model that's accepted gets the same verdict, parts and blocks as it would with each settled `if` replaced by its chosen branch.
 9. Whether a model is too large never depends on the order of its source.
+10. With `--reduce`, no equation is differentiated more often than it has to be, and rules 1 to 6 hold for what's reported.
+11. A model that's sound without `--reduce` gets exactly the same report with it.
+12. Reordering my source never changes the ties, or how often an equation is differentiated.
 
 ## Other rules that a user would notice
 - Models are written in the program's own language. Its connections follow Modelica's rules, but it doesn't read Modelica files.
 - An unknown in a condition that isn't settled counts as mentioned, so `y = 1; y = if x > 0 then 1 else 0;` passes, solved for `x`.
 - A settled `and` or `or` is passed over wherever it stands between an `if` and its `then`, even inside a comparison. Elsewhere it isn't, so `z = 1 or x > 0` mentions `x`. Nothing else is simplified, so `0 * x` mentions `x` too.
+- An index or a declaration can't name a variable, even in a branch that's passed over, so `x[if 1 then 2 else y]` is a mistake. Names, what they may be used for and how many indexes they take are checked in every model, before any parameter has a value.
+- A parameter can't hold a comparison, which isn't a whole number. `parameter on = m == 1` isn't a mistake, but it leaves `if on` unsettled.
 - A `sum` is never a whole number, so a comparison with one isn't settled.
 - A missing ground isn't noticed, and nor is an equation that's repeated in place of a missing one.
 - `der` takes one variable. For a second derivative, declare another unknown for the first.
@@ -26,7 +30,12 @@
 - A junction's potentials are each set equal to those of one connector: the first by name and index, with the model's own before its components'.
 - A part is a connected piece of the overdetermined or underdetermined equations and unknowns. An underdetermined one includes all that depends on what's missing. A faulty model gets no solving order.
 - "Look at" names each model that touches a part and whose own count is off in the same direction. A model answers for its unknowns and its connectors' potentials, and for its components' inputs and flows. It's a hint: a model that supplies an equation for a component's `unknown`, and not an `input`, makes both counts look off.
-- A model of high index, such as two capacitors in parallel, is reported as faulty, with a note that says so. Its index isn't reduced.
+- A model of high index, such as two capacitors in parallel, is reported as faulty, with a note that says so and suggests `--reduce`.
+- With `--reduce`, a variable and its derivatives count as one unknown for the verdict and the parts. A faulty model's report has plain names, no states and no note on high index.
+- With `--reduce`, the checked model's own inputs are known at every order, and don't join equations into a tie. Nor does an equation that isn't differentiated.
+- A tie's states include those that its equations mention only under `der`. They're in the order in which parts list states, and ties are in the order of their first states.
+- An order is written like an index, with no commas, as in `der(x, 1000)`. A count has them, as in `differentiated 1,000 times`.
+- The limits count a model before it's differentiated.
 - Within a block, the pairing that's shown is one of several, and means nothing more.
 - Only one mistake is reported, which needn't be the earliest in the source. Names are checked in every model, but sizes and indexes only in the one that's expanded.
 - A declaration can use only its own model's parameters. A parameter is a single number, a setting applies to every element of an array, and a connector holds no arrays.
