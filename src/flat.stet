@@ -5,6 +5,7 @@ import ./incidence { Incidence }
 import ./junctions { End }
 import ./library { Library }
 import ./names
+import ./signature { Signature }
 import ./syntax { Expr, Reference, Statement }
 import ./tree { Scope, Tree }
 
@@ -251,4 +252,12 @@ pub fn Model.incidence(self, states: States = :known) -> Incidence {
   }
 
   Incidence.new(@equations.map(equation => @row(equation, states)), @unknowns.size)
+}
+
+// The same table with each variable's derivatives counted as that variable, and their orders.
+pub fn Model.signature(self) -> Signature {
+  Signature {
+    incidence: @incidence(:differentiated),
+    derivatives: @equations.map(equation => Set.of(@unknowns_for(equation.derivatives))),
+  }
 }
