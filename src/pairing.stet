@@ -185,16 +185,24 @@ fn Pairing.hold_auction(
   }
 }
 
-// Returns a pairing with as many pairs as possible, by the push-relabel method. The prices steer
-// each row toward a free column, where a blind search could wander over a whole grid for each pair.
-// It ends because each round raises a price, and an exact one is never above the number of rows.
+// Returns a pairing with as many pairs as possible.
 pub fn largest(incidence: Incidence) -> Pairing {
   claim result.is_largest(incidence)
 
-  var pairing = Pairing {
+  no_pairs = Pairing {
     column_of: List.filled(incidence.rows.size, none),
     row_of: List.filled(incidence.column_count, none),
   }
+
+  enlarge(incidence, no_pairs)
+}
+
+// Adds as many pairs as possible, by the push-relabel method. The prices steer each row toward a
+// free column, where a blind search could wander over a whole grid for each pair. It ends because
+// each round raises a price, and an exact one is never above the number of rows.
+pub fn enlarge(incidence: Incidence, take pairing: Pairing) -> Pairing {
+  proved require pairing.fits(incidence)
+  claim result.is_largest(incidence)
 
   flipped = incidence.transposed()
   loop {

@@ -1,6 +1,7 @@
 // Small systems of equations, and slow, obvious answers about them. Nothing here calls the code
 // that it checks.
 import ./incidence { Incidence }
+import ./signature { Signature, Times }
 
 pub type Column = Int where 0 <= it < 6
 pub type Row = List<Column> where it.size <= 4
@@ -78,4 +79,31 @@ pub fn are_inseparable(system: Incidence, one: Size, other: Size) -> Bool {
   }
 
   true
+}
+
+fn order_in(signature: Signature, times: Times, row: Size, column: Size) -> Int {
+  times[row] + signature.derivatives[row].count(under_der => under_der == column)
+}
+
+// For each equation, the variables that no equation has at a higher order than it does.
+pub fn unknowns_after(signature: Signature, times: Times) -> List<List<Size>> {
+  rows = signature.incidence.rows
+  var orders = List.filled(signature.incidence.column_count, List<Int>())
+  for row, columns in rows {
+    for column in columns { orders[column].push(order_in(signature, times, row, column)) }
+  }
+
+  List.filled_by(rows.size, row => rows[row].filter(column => {
+    orders[column].all(order => order <= order_in(signature, times, row, column))
+  }))
+}
+
+// Every way to differentiate each equation up to `most` times that lets all of them be paired.
+pub fn workable_times(signature: Signature, most: Size) -> List<Times> {
+  var choices: List<Times> = [[]]
+  for _ in signature.incidence.rows {
+    choices = choices.flat_map(start => List.filled_by(most + 1, count => start + [Size(count)]))
+  }
+
+  choices.filter(times => most_pairs(unknowns_after(signature, times)) == times.size)
 }
