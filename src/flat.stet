@@ -185,10 +185,18 @@ pub fn flatten(library: Library, chosen: Str?) -> Model {
   Model.new(expanded, equations)
 }
 
+// The name of an unknown's variable, or of its derivative of this order.
+pub fn Model.name_at_order(self, number: Size, order: Size) -> Text {
+  name = @tree.variables[@unknowns[number].variable].name
+  match order {
+    0 => name
+    1 => "der({name})"
+    else => "der({name}, {order})"
+  }
+}
+
 pub fn Model.unknown_name(self, number: Size) -> Text {
-  unknown = @unknowns[number]
-  name = @tree.variables[unknown.variable].name
-  if unknown.is_state { "der({name})" } else { name }
+  @name_at_order(number, if @unknowns[number].is_state { 1 } else { 0 })
 }
 
 // The states whose values these equations mention, in order.

@@ -1,4 +1,4 @@
-// eqcheck [--model NAME] [--brief] FILE...
+// eqcheck [--model NAME] [--brief] [--reduce] FILE...
 //
 // Reads the files, has the checker judge them, and turns the outcome into an exit code.
 import cli
@@ -14,6 +14,7 @@ data Options {
   files: Files,
   model: Text?,  // the model to check, if not the one that no other uses
   brief: Bool,   // don't list equations and unknowns
+  reduce: Bool,  // differentiate equations where that's needed, to reduce the index
 }
 
 type Files = List<cli.FileOrDash> where it.size > 0
@@ -52,7 +53,10 @@ fn main() -> u8 {
 
   // Names in the source are composed, so this one has to be too.
   model = options.model.map(name => unicode.nfc(name))
-  outcome = checker.check(files, model, options.brief) catch e { return report_mistake(e, files) }
+  outcome = checker.check(files, model, options.brief, options.reduce) catch e {
+    return report_mistake(e, files)
+  }
+
   io.write_stdout(outcome.report) catch e {
     if e.reason == :closed { return exit_closed_pipe }
     return io.report(exit_lost_output, "eqcheck: the report is incomplete: {e}")

@@ -139,3 +139,29 @@ test "an unknown that's only in a branch that isn't taken has no equation" with 
     expect run_command("-", input: model) == CommandResult { exit_code: 1, stdout: report }
   })
 }
+
+test "a model of high index is told to try --reduce, and is sound with it" with scenarios {
+  model = `model Pair { unknown a, b, q; der(a) = q; der(b) = -q; a = b; } model Other {}`
+  report = """
+    Overdetermined: 1 equation for 0 unknowns, 1 too many.
+
+    Underdetermined: 2 equations for 3 unknowns, 1 too few.
+
+    This may be a model of high index, whose equations constrain its states. If so, no equation is
+    missing or spare, but it needs fewer states, or a solver that reduces the index.
+    Try --reduce.
+
+    Pair can't be solved: it has 3 equations for 3 unknowns, with 1 overdetermined part and 1 underdetermined part.
+
+    """
+  reduced = """
+    Pair is structurally sound: 3 equations in 1 block. The largest has 3 equations. It needs 1 equation differentiated.
+
+    """
+  with_tool(() => {
+    expect run_command("- --brief --model Pair", input: model)
+      == CommandResult { exit_code: 1, stdout: report }
+    expect run_command("- --brief --model Pair --reduce", input: model)
+      == CommandResult { stdout: reduced }
+  })
+}

@@ -4,13 +4,20 @@ import unicode
 import ./diagnosis { Diagnosis, Faults, Solution }
 import ./flat { Model }
 import ./parts { Part }
+import ./reduction { Reduction, Verdict }
 import ./source { Place }
 import ./suspects { Suspect }
 import ./tree
 
 const max_names_in_sentence = 4
 
-type Report { model: read Model, files: [Text], is_brief: Bool, text: Text = "" }
+// What the diagnosis took each variable's unknown to be.
+type Basis =
+  | as_written               // its derivative if it's a state, and otherwise its value
+  | merged                   // the variable and all of its derivatives, as one
+  | reduced(read Reduction)  // its highest order, once equations have been differentiated
+
+type Report { model: read Model, basis: Basis, files: [Text], is_brief: Bool, text: Text = "" }
 
 fn equations(count: Int) -> Text { count.with_noun("equation", "equations") }
 fn unknowns(count: Int) -> Text { count.with_noun("unknown", "unknowns") }
@@ -28,6 +35,20 @@ fn Report.place_text(self, place: Place) -> Text { "({@files[place.file]}:{place
 
 fn Report.model_name(self) -> Str { @model.tree.instances[tree.root].template.name.text }
 
+fn Report.unknown_name(self, number: Size) -> Text {
+  match @basis {
+    :as_written => @model.unknown_name(number)
+    :merged => @model.name_at_order(number, 0)
+    :reduced(reduction) => @model.name_at_order(number, reduction.orders[number])
+  }
+}
+
+table differentiation_text(count: Size) -> Text {
+  0    => ""
+  1    => ", differentiated once"
+  else => ", differentiated {count.with_commas()} times"
+}
+
 // For example, `cell[2].r.ohm: p.v - n.v = R * p.i  (parts.eqs:14)`.
 fn Report.equation_text(self, number: Size) -> Text {
   equation = @model.equations[number]
@@ -40,11 +61,12 @@ fn Report.equation_text(self, number: Size) -> Text {
 
   var text = if title.is_empty() { equation.text } else { "{title}: {equation.text}" }
   if not equation.counters.is_empty() { text.add(", for {tree.turn_text(equation.counters)}") }
+  if @basis is :reduced(reduction) { text.add(differentiation_text(reduction.times[number])) }
   "{text}  {@place_text(equation.place)}"
 }
 
 fn Report.add_blocks(edit self, solution: Solution) {
-  names = List.filled_by(@model.unknowns.size, unknown => @model.unknown_name(unknown))
+  names = List.filled_by(@model.unknowns.size, unknown => @unknown_name(unknown))
   name_width = names.map(name => unicode.display_width(name)).max() else 0
   number_width = "{solution.blocks.size}.".size
   for at, block in solution.blocks {
@@ -77,6 +99,10 @@ fn Report.add_solution(edit self, solution: Solution) {
     verdict.add(" The largest has {equations(largest)}.")
   }
 
+  if @basis is :reduced(reduction) {
+    verdict.add(" It needs {equations(reduction.times.count(count => count > 0))} differentiated.")
+  }
+
   @line(verdict)
 }
 
@@ -107,9 +133,9 @@ fn Report.add_part(edit self, part: Part, surplus_of: [Int]) {
     "{heading}: {equations(part.equations.size)} for {unknowns(part.unknowns.size)}, {surplus.abs().with_commas()} {direction(surplus)}."
   )
   if not @is_brief {
-    @add_list("Unknowns", part.unknowns.map(unknown => @model.unknown_name(unknown)))
+    @add_list("Unknowns", part.unknowns.map(unknown => @unknown_name(unknown)))
     @add_list("Equations", part.equations.map(equation => @equation_text(equation)))
-    if surplus > 0 {
+    if surplus > 0 and @basis is :as_written {
       @add_list("States, which count as known", @model.states_in(part.equations))
     }
   }
@@ -122,11 +148,12 @@ fn Report.add_faults(edit self, faults: Faults) {
   surplus_of = suspects.surpluses(@model)
   for part in faults.overdetermined { @add_part(part, surplus_of) }
   for part in faults.underdetermined { @add_part(part, surplus_of) }
-  if suspects.has_high_index(@model) {
+  if @basis is :as_written and suspects.has_high_index(@model) {
     @line(
       "This may be a model of high index, whose equations constrain its states. If so, no equation is"
     )
-    @line("missing or spare, but it needs fewer states, or a solver that reduces the index.\n")
+    @line("missing or spare, but it needs fewer states, or a solver that reduces the index.")
+    @line("Try --reduce.\n")
   }
 
   var counts = List<Text>()
@@ -145,9 +172,23 @@ fn Report.add_faults(edit self, faults: Faults) {
 
 // `files` has the names for places. A brief report lists no equations or unknowns.
 pub fn write(model: Model, found: Diagnosis, files: [Text], is_brief: Bool) -> Text {
-  var report = Report { model, files, is_brief }
+  var report = Report { model, basis: :as_written, files, is_brief }
   match found {
     :sound(solution) => report.add_solution(solution)
+    :faulty(faults) => report.add_faults(faults)
+  }
+
+  report.text
+}
+
+// The same, for a model that isn't sound as it's written.
+pub fn write_reduced(model: Model, verdict: Verdict, files: [Text], is_brief: Bool) -> Text {
+  var report = Report { model, basis: :merged, files, is_brief }
+  match verdict {
+    :sound(reduction) => {
+      report.basis = :reduced(reduction)
+      report.add_solution(reduction.solution)
+    }
     :faulty(faults) => report.add_faults(faults)
   }
 
