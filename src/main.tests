@@ -155,6 +155,8 @@ test "a model of high index is told to try --reduce, and is sound with it" with 
 
     """
   reduced = """
+    Tie at a: 2 states, with 1 free initial value.
+
     Pair is structurally sound: 3 equations in 1 block. The largest has 3 equations. It needs 1 equation differentiated.
 
     """

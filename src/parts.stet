@@ -31,8 +31,9 @@ fn members(numbers: [Size?], part_count: Size) -> List<List<Size>> {
   lists
 }
 
-// Groups the rows in excess, and the columns that they mention, into parts that share no column.
-fn group(system: Incidence, distances: excess.Distances) -> List<Part> {
+// Groups the rows that have a distance, and the columns that they mention, into parts that share no
+// column.
+pub fn group(system: Incidence, distances: excess.Distances) -> List<Part> {
   proved require distances.size == system.rows.size
   claim are_pieces(system, result)
   claim every row in 0..distances.size { has_equation(result, row) == (distances[row] is not none) }

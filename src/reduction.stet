@@ -2,6 +2,7 @@
 import ./diagnosis { Faults, Solution }
 import ./differentiation
 import ./signature { Signature, Times }
+import ./ties { Tie }
 
 // A faulty system's unknowns each stand for a variable and all of its derivatives.
 pub type Verdict = sound(Reduction) | faulty(Faults)
@@ -10,6 +11,7 @@ pub data Reduction {
   times: Times,
   orders: List<Size>,  // at which each variable is solved for
   solution: Solution,  // of the differentiated system
+  ties: List<Tie>,
 }
 
 pub fn reduce(signature: Signature) -> Verdict {
@@ -18,5 +20,10 @@ pub fn reduce(signature: Signature) -> Verdict {
   times = differentiation.fewest(signature)
   :sound(solution) = diagnosis.diagnose(signature.differentiated(times))
     else panic("the differentiated equations can all be paired")
-  :sound(Reduction { times, orders: signature.highest_orders(times), solution })
+  :sound(Reduction {
+    times,
+    orders: signature.highest_orders(times),
+    solution,
+    ties: ties.find(signature, times),
+  })
 }

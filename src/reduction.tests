@@ -19,6 +19,11 @@ test "a prescribed path is differentiated until it reaches the force" {
     2. der(v)     from  speed: der(x) = v, differentiated once  (m:4)
     3. F          from  force: 2 * der(v) = F  (m:5)
 
+    Tie at v: 2 states, with 0 free initial values.
+      States:
+        v
+        x
+
     Drive is structurally sound: 3 equations in 3 blocks. It needs 2 equations differentiated.
 
     """
@@ -37,6 +42,8 @@ test "a pendulum needs three of its equations differentiated" {
     }
     """
   report = """
+    Tie at vx: 4 states, with 2 free initial values.
+
     Pendulum is structurally sound: 5 equations in 1 block. The largest has 5 equations. It needs 3 equations differentiated.
 
     """
@@ -60,6 +67,10 @@ test "a component's input is differentiated, but not the model's own, or a branc
     1. der(mass.T)  from  hold: mass.T = if k == 1 then target else der(mass.Q), for k = 1, differentiated once  (m:9)
     2. mass.Q       from  mass.heat: Q = 900 * der(T)  (m:4)
 
+    Tie at mass.T: 1 state, with 0 free initial values.
+      States:
+        mass.T
+
     Rig is structurally sound: 2 equations in 2 blocks. It needs 1 equation differentiated.
 
     """
@@ -79,6 +90,12 @@ test "each link of a chain is differentiated once less than the last" {
     2. der(x[2], 2)  from  link: der(x[k]) = if k < 3 then x[k + 1] else u, for k = 1, differentiated 2 times  (m:3)
     3. der(x[3])     from  link: der(x[k]) = if k < 3 then x[k + 1] else u, for k = 2, differentiated once  (m:3)
     4. u             from  link: der(x[k]) = if k < 3 then x[k + 1] else u, for k = 3  (m:3)
+
+    Tie at x[1]: 3 states, with 0 free initial values.
+      States:
+        x[1]
+        x[2]
+        x[3]
 
     Servo is structurally sound: 4 equations in 4 blocks. It needs 3 equations differentiated.
 
@@ -135,4 +152,57 @@ test "a sound model needs nothing differentiated" {
 
     """
   expect reduced(model) == Outcome { is_sound: true, report }
+}
+
+test "cells that share a heat port make one tie for each group, in the order of their names" {
+  model = """
+    connector Heat \{ potential T; flow Q; }
+    model Cell \{
+      Heat h;
+      unknown T, soc;
+      der(soc) = -1;
+      900 * der(T) = h.Q + soc;
+      h.T = T;
+    }
+    model Group \{
+      parameter n = 2;
+      Heat h;
+      Cell c[n];
+      for k in 1:n \{ connect(h, c[k].h); }
+    }
+    model Pack \{ Group b(n = 100000), a; }
+    """
+  report = """
+    Tie at a.c[1].T: 2 states, with 1 free initial value.
+
+    Tie at b.c[1].T: 100,000 states, with 1 free initial value.
+
+    Pack is structurally sound: 400,012 equations in 100,006 blocks. The largest has 300,001 equations. It needs 200,004 equations differentiated.
+
+    """
+  expect reduced(model, is_brief: true) == Outcome { is_sound: true, report }
+}
+
+// The first line of each tie, in a model with this body.
+fn ties_in(body: Str) -> Text {
+  lines = reduced("model A \{ {body} }").report.lines()
+  lines.filter_map(line => line.strip_prefix("Tie at ")).join(" ")
+}
+
+test ties_in {
+  // Neither the model's own input nor an equation that isn't differentiated joins two ties.
+  `input u; unknown x, y, v, w; x = u; y = u; der(x) = v + w; der(y) = v - w;` => "x: 1 state, with 0 free initial values. y: 1 state, with 0 free initial values."
+  // The first equation and the first variable are both in the second tie.
+  `unknown a, y, z, v, w; a = z; a = time; y = time; der(y) = v; der(z) = w;`  => "y: 1 state, with 0 free initial values. z: 1 state, with 0 free initial values."
+  // Every equation has `a` under `der`, and none has its value.
+  `unknown a, x, v; der(a) = time; x = der(a); der(x) = v;`                    => "a: 2 states, with 1 free initial value."
+}
+
+test "a count has commas, and an order doesn't" {
+  report = reduced("""
+    model A \{ unknown x[1001]; for k in 1:1000 \{ der(x[k]) = x[k + 1]; } x[1] = time; }
+    """).report
+  expect report.starts_with(
+    "   1. der(x[1], 1000)   from  x[1] = time, differentiated 1,000 times  (m:1)\n"
+  )
 }

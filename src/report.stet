@@ -7,6 +7,7 @@ import ./parts { Part }
 import ./reduction { Reduction, Verdict }
 import ./source { Place }
 import ./suspects { Suspect }
+import ./ties { Tie }
 import ./tree
 
 const max_names_in_sentence = 4
@@ -90,6 +91,14 @@ fn Report.add_blocks(edit self, solution: Solution) {
   if not solution.blocks.is_empty() { @line("") }
 }
 
+fn Report.add_tie(edit self, tie: Tie) {
+  names = tie.states.map(state => @model.name_at_order(state, 0))
+  free_values = tie.free_values.with_noun("free initial value")
+  @line("Tie at {names[0]}: {names.size.with_noun("state")}, with {free_values}.")
+  if not @is_brief { @add_list("States", names) }
+  @line("")
+}
+
 fn Report.add_solution(edit self, solution: Solution) {
   if not @is_brief { @add_blocks(solution) }
   blocks = solution.blocks.size.with_noun("block", "blocks")
@@ -100,6 +109,7 @@ fn Report.add_solution(edit self, solution: Solution) {
   }
 
   if @basis is :reduced(reduction) {
+    for tie in reduction.ties { @add_tie(tie) }
     verdict.add(" It needs {equations(reduction.times.count(count => count > 0))} differentiated.")
   }
 
