@@ -3,52 +3,79 @@
 // Pantelides's method differentiates once in each round, so a chain of a million integrators would
 // take a million rounds. This one keeps a pairing, and works out in one search how often each row
 // has to be differentiated for those pairs to last. It's a form of the Hungarian method.
+import ./cycles
+import ./incidence { Incidence }
 import ./pairing { Pairing }
 import ./signature { Signature, Times }
 
-// A row whose columns are still to be looked at, and how far its count is above the last round's.
-type Visit { row: Size, gain: Int }
+// What orders a search, and so sets its speed but not its answer. `times` are counts with which
+// each paired row had its column at the highest order in its block.
+type Guide { block_of: List<Size>, times: Times }
 
-// If each pair had its column's highest order in the last round, no row passes on more than its own
-// gain. So this order makes the search Dijkstra's, which looks at each row once.
-fn is_sooner(one: Visit, other: Visit) -> Bool { one.gain > other.gain }
+// A row whose columns are still to be looked at. `gain` is how far its count is above the guide's.
+type Visit { row: Size, block: Size, gain: Int }
 
-// Raises `times` just until each paired row has its column at the highest order. `before` has the
-// last round's counts, which only guide the search.
-fn catch_up(signature: Signature, pairs: Pairing, before: Times, edit times: Times) {
-  visits = List.filled_by(times.size, row => Visit { row, gain: times[row] - before[row] })
-  var waiting = Heap.of(visits, is_sooner)
+fn Guide.visit(self, row: Size, count: Size) -> Visit {
+  Visit { row, block: @block_of[row], gain: count - @times[row] }
+}
+
+// A row never raises one in a later block, and within its own it passes on no more than its gain.
+// So this order makes the search Dijkstra's, which looks at each row once.
+fn is_sooner(one: Visit, other: Visit) -> Bool { (one.block, one.gain) > (other.block, other.gain) }
+
+// Raises the counts just until each paired row has its column at the highest order.
+fn catch_up(signature: Signature, pairs: Pairing, guide: Guide, take times: Times) -> Times {
+  var waiting = Heap.of(List.filled_by(times.size, row => guide.visit(row, times[row])), is_sooner)
   while waiting.pop(is_sooner) is some(visit) {
     row = visit.row
-    if visit.gain != times[row] - before[row] { continue }
+    if visit != guide.visit(row, times[row]) { continue }
     for column in signature.incidence.rows[row] {
       holder = pairs.row_of[column] else continue
       needed = times[row] + signature.order(row, column) - signature.order(holder, column)
       if needed > times[holder] {
         times[holder] = needed
-        waiting.push(Visit { row: holder, gain: needed - before[holder] }, is_sooner)
+        waiting.push(guide.visit(holder, needed), is_sooner)
       }
     }
   }
+
+  times
 }
 
-// The signature's rows and columns have to have a complete pairing, or this would never end.
-pub fn fewest(signature: Signature) -> Times {
+// Keeps only the mentions that some complete pairing uses, which are those within a block.
+fn within_blocks(signature: Signature, complete: Pairing, block_of: [Size]) -> Signature {
+  rows = List.filled_by(block_of.size, row => signature.incidence.rows[row].filter(column => {
+    complete.row_of[column] is some(holder) and block_of[holder] == block_of[row]
+  }))
+
+  Signature { ..signature, incidence: Incidence.new(rows, signature.incidence.column_count) }
+}
+
+// Finds a complete pairing that differentiation can make possible, and leaves the guide to suit it.
+fn choose_pairs(signature: Signature, edit guide: Guide) -> Pairing {
   // A count changes by at most 1 from one row to the next, so unpaired rows that start this far
   // ahead set the order of every column that they lead to. That includes a free one, so each round
-  // adds a pair. The last round has no unpaired rows, so nothing is left of their head start.
-  head_start: Size = 2 * signature.incidence.rows.size
-  var times: Times = List.filled(signature.incidence.rows.size, 0)
-  var pairs = pairing.largest(signature.differentiated(times))
-  loop {
-    before = replace(edit times, pairs.column_of.map(column => if column is none {
-      head_start
-    } else {
-      0
-    }))
-
-    catch_up(signature, pairs, before, edit times)
-    if pairs.is_complete() { return times }
-    pairs = pairing.enlarge(signature.differentiated(times), pairs)
+  // adds a pair. Usually it adds most of them.
+  head_start: Size = 2 * guide.times.size
+  var pairs = pairing.largest(signature.differentiated(guide.times))
+  while not pairs.is_complete() {
+    starts: Times = pairs.column_of.map(column => if column is none { head_start } else { 0 })
+    guide.times = catch_up(signature, pairs, guide, starts)
+    pairs = pairing.enlarge(signature.differentiated(guide.times), pairs)
   }
+
+  pairs
+}
+
+// `complete` is any complete pairing of the signature's rows and columns.
+pub fn fewest(signature: Signature, complete: Pairing) -> Times {
+  proved require complete.fits(signature.incidence)
+
+  never_differentiated: Times = List.filled(signature.incidence.rows.size, 0)
+  block_of = cycles.number_blocks(signature.incidence, complete).block_of
+  var guide = Guide { block_of, times: never_differentiated }
+
+  // Across blocks, rows would crowd out each other's pairs, and it could take a round for each.
+  pairs = choose_pairs(within_blocks(signature, complete, guide.block_of), edit guide)
+  catch_up(signature, pairs, guide, never_differentiated)
 }

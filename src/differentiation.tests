@@ -1,6 +1,5 @@
 import random
 import ./diagnosis
-import ./incidence { Incidence }
 import ./plain
 
 // Each mention is a column, and whether it's under `der`.
@@ -26,8 +25,12 @@ fn draw(seed: Int, size: Size) -> Signature {
   }))
 }
 
+fn times_for(signature: Signature) -> Times {
+  fewest(signature, pairing.largest(signature.incidence))
+}
+
 fn check_against_every_choice(signature: Signature) {
-  found = fewest(signature)
+  found = times_for(signature)
   workable = plain.workable_times(signature, most: found.size)
   expect workable.has(found)
   for times in workable {
@@ -68,7 +71,7 @@ pub fn by_pantelides(signature: Signature) -> Times {
 // These take many rounds, which small systems never do.
 test "a larger system gets the same counts as from Pantelides's method" (seed: Int) {
   signature = draw(seed, 150)
-  expect fewest(signature) == by_pantelides(signature)
+  expect times_for(signature) == by_pantelides(signature)
 }
 
 test "reordering the equations and variables changes no count" (seed: Int, order: Int) {
@@ -81,13 +84,13 @@ test "reordering the equations and variables changes no count" (seed: Int, order
     (columns[column], signature.derivatives[row].has(column))
   })))
 
-  times = fewest(signature)
-  expect fewest(reordered) == rows.map(row => times[row])
+  times = times_for(signature)
+  expect times_for(reordered) == rows.map(row => times[row])
 }
 
 test "a very long chain of integrators is differentiated all the way along" {
   size = 100_000
   var rows: List<List<(Size, Bool)>> = [[(0, false)]]
   for link in 1..size { rows.push([(link - 1, true), (link, false)]) }
-  expect fewest(signature_of(rows)) == List.filled_by(size, row => Size(size - 1 - row))
+  expect times_for(signature_of(rows)) == List.filled_by(size, row => Size(size - 1 - row))
 }

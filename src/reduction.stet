@@ -15,9 +15,12 @@ pub data Reduction {
 }
 
 pub fn reduce(signature: Signature) -> Verdict {
-  if diagnosis.diagnose(signature.incidence) is :faulty(faults) { return :faulty(faults) }
+  complete = match diagnosis.diagnose(signature.incidence) {
+    :sound(merged) => merged.pairs
+    :faulty(faults) => return :faulty(faults)
+  }
 
-  times = differentiation.fewest(signature)
+  times = differentiation.fewest(signature, complete)
   :sound(solution) = diagnosis.diagnose(signature.differentiated(times))
     else panic("the differentiated equations can all be paired")
   :sound(Reduction {
