@@ -1,5 +1,5 @@
 import random
-import ./diagnosis
+import ./pantelides
 import ./plain
 
 // Each mention is a column, and whether it's under `der`.
@@ -56,22 +56,10 @@ test "no workable choice differentiates any equation less, in any system of thre
   }
 }
 
-// Differentiates the overdetermined equations once more, until there are none.
-pub fn by_pantelides(signature: Signature) -> Times {
-  size = signature.incidence.rows.size
-  var times: Times = List.filled(size, 0)
-  while diagnosis.diagnose(Incidence.new(plain.unknowns_after(signature, times), size))
-      is :faulty(faults) {
-    for row in faults.overdetermined.flat_map(part => part.equations) { times[row] += 1 }
-  }
-
-  times
-}
-
 // These take many rounds, which small systems never do.
 test "a larger system gets the same counts as from Pantelides's method" (seed: Int) {
   signature = draw(seed, 150)
-  expect times_for(signature) == by_pantelides(signature)
+  expect times_for(signature) == pantelides.times(signature)
 }
 
 test "reordering the equations and variables changes no count" (seed: Int, order: Int) {

@@ -84,7 +84,7 @@ fn routes(models: [Model], members: [Member]) -> List<Route> {
 fn end_of(route: Route) -> Content { route[route.size - 1].content }
 
 // Writes one model's statements.
-type Author { rng: Rng, variables: List<Route> }
+type Author { rng: Rng, variables: List<Route>, der_chance: F64 }
 
 fn Author.pick<T: Copy>(edit self, items: [T]) -> T {
   @rng.choice(items) else panic("there's something to choose")
@@ -105,7 +105,7 @@ fn Author.term(edit self, counters: [Text], depth: Int) -> Term {
   choice = @rng.below(if depth == 0 { 40 } else { 100 })
   if choice < 40 {
     reference = @reference(@pick(copy @variables), counters)
-    return if @rng.chance(0.01) { :derivative(reference) } else { :value(reference) }
+    return if @rng.chance(@der_chance) { :derivative(reference) } else { :value(reference) }
   }
 
   if choice < 55 {
@@ -183,12 +183,13 @@ fn draw_members(edit rng: Rng, earlier_models: Size) -> List<Member> {
 }
 
 // A model that has an equation for all that it answers for.
-fn draw_model(edit rng: Rng, earlier: [Model]) -> Model {
+fn draw_model(edit rng: Rng, earlier: [Model], der_chance: F64) -> Model {
   members = draw_members(edit rng, earlier.size)
   all = routes(earlier, members)
   ports = all.filter(route => route.size == 2 and end_of(route) is :connector(_))
   variables = all.filter(route => end_of(route) is :unknown | :input)
-  var author = Author { rng: random.new(rng.next()), variables }, statements = List<Statement>()
+  var author = Author { rng: random.new(rng.next()), variables, der_chance }
+  var statements = List<Statement>()
   for route in all {
     match (route.size, end_of(route)) {
       (1, :unknown) | (2, :input) => statements.push(author.define(route))
@@ -214,10 +215,13 @@ fn draw_model(edit rng: Rng, earlier: [Model]) -> Model {
 
 pub type FlawCount = Int where 0 <= it <= 4
 
+// With this much `der` in its terms, a draft is usually of high index.
+pub const high_der_chance = 0.4
+
 // With no flaws, a draft is usually sound. Each flaw loses or repeats a statement.
-pub fn draw(seed: Int, flaw_count: FlawCount) -> List<Model> {
+pub fn draw(seed: Int, flaw_count: FlawCount, der_chance: F64 = 0.01) -> List<Model> {
   var rng = random.new(seed), models = List<Model>()
-  for _ in model_names { models.push(draw_model(edit rng, models)) }
+  for _ in model_names { models.push(draw_model(edit rng, models, der_chance)) }
   for _ in 0..flaw_count {
     edit statements = models[rng.below(models.size)].statements
     if statements.is_empty() { continue }

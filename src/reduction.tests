@@ -1,5 +1,7 @@
 // What `--reduce` reports.
 import ./checker { File, Outcome }
+import ./drafts { FlawCount }
+import ./spelling
 
 fn reduced(text: Str, is_brief: Bool = false) -> Outcome {
   checker.check([File { name: "m", bytes: text.bytes }], none, is_brief, may_reduce: true)
@@ -204,5 +206,67 @@ test "a count has commas, and an order doesn't" {
     """).report
   expect report.starts_with(
     "   1. der(x[1], 1000)   from  x[1] = time, differentiated 1,000 times  (m:1)\n"
+  )
+}
+
+fn tied_draft(seed: Int, flaw_count: FlawCount, order: Int) -> List<File> {
+  spelling.files(drafts.draw(seed, flaw_count, drafts.high_der_chance), order)
+}
+
+fn reduced_report(files: [File], is_brief: Bool = false) -> Text {
+  checker.check(files, "Pack", is_brief, may_reduce: true).report
+}
+
+test "a model that's sound as it is gets the same report" (seed: Int, is_brief: Bool) {
+  files = spelling.files(drafts.draw(seed, 0), seed)
+  usual = checker.check(files, "Pack", is_brief)
+  if usual.is_sound {
+    expect checker.check(files, "Pack", is_brief, may_reduce: true) == usual
+  }
+}
+
+test "--reduce is suggested just where it makes a faulty model sound" (
+  seed: Int,
+  flaw_count: FlawCount,
+) {
+  files = tied_draft(seed, flaw_count, seed)
+  usual = checker.check(files, "Pack", is_brief: true)
+  is_reducible = checker.check(files, "Pack", is_brief: true, may_reduce: true).is_sound
+  expect usual.report.contains("\nTry --reduce.\n") == (is_reducible and not usual.is_sound)
+}
+
+test "reordering the source changes only the places in a reduced report" (seed: Int, order: Int) {
+  one = reduced_report(tied_draft(seed, 0, seed))
+  other = reduced_report(tied_draft(seed, 0, order))
+  expect one.lines().map(spelling.without_place) == other.lines().map(spelling.without_place)
+}
+
+test "a brief report keeps each tie's first line and its blank line" (seed: Int) {
+  files = tied_draft(seed, 0, seed)
+  full = reduced_report(files)
+  if not full.contains(" is structurally sound: ") { return }
+  after_blocks = full.cut_text("\n\n").1 else panic("a blank line follows the blocks")
+  expect reduced_report(files, is_brief: true).lines()
+    == after_blocks.lines().filter(line => not line.starts_with("  "))
+}
+
+// If they didn't, the tests that use them could pass and show little.
+test "tied drafts get every kind of reduced report" {
+  reports = List.filled_by(40, seed => reduced_report(tied_draft(seed, seed % 2, seed)))
+  for phrase in [
+    "differentiated once",
+    "differentiated 2 times",
+    ", 2)  ",
+    "with 0 free initial values",
+    "with 1 free initial value",
+    "determined part",
+  ] {
+    expect reports.count(report => report.contains(phrase)) >= 3
+  }
+
+  expect reports.count(report => report.count("Tie at") > 1) >= 3
+  expect reports.any(
+    report => report.lines()
+      .any(line => line.contains("connection: ") and line.contains("differentiated"))
   )
 }

@@ -4,6 +4,11 @@ import ./checker { File }
 import ./drafts { FlawCount }
 import ./expansion { Expansion }
 import ./incidence { Incidence }
+import ./library { Library }
+import ./pantelides
+import ./parser
+import ./plain as slow
+import ./signature { Signature, Times }
 import ./spelling
 
 // How a report shows an equation, apart from its place.
@@ -32,8 +37,7 @@ type Case {
   mentions: List<List<Text>>,
 }
 
-fn Case.new(seed: Int, flaw_count: FlawCount) -> Case {
-  models = drafts.draw(seed, flaw_count)
+fn Case.new(models: [drafts.Model], seed: Int) -> Case {
   plain = expansion.expand(models)
   Case {
     files: spelling.files(models, seed),
@@ -234,7 +238,7 @@ fn Case.check_faults(self, report: Str, faults: Faults) {
 }
 
 fn check_report(seed: Int, flaw_count: FlawCount) {
-  case = Case.new(seed, flaw_count)
+  case = Case.new(drafts.draw(seed, flaw_count), seed)
   outcome = checker.check(case.files, "Pack")
   expected = diagnosis.diagnose(case.system())
   expect outcome.is_sound == (expected is :sound(_))
@@ -267,6 +271,135 @@ test "a brief report leaves out the lists and nothing else" (seed: Int, flaw_cou
     } else {
       lines.filter(line => not line.starts_with("  ") or line.starts_with("  Look at "))
     }
+}
+
+// The same case with each variable and its derivatives as one unknown, under its plain name.
+fn Case.merged(self) -> Case {
+  names = @plain.variables.map(variable => variable.name)
+  mentions = @plain.equations.map(equation => {
+    names.filter(name => equation.values.has(name) or equation.derivatives.has(name))
+  })
+
+  Case { ..self, unknowns: names, mentions }
+}
+
+// `self` is a merged case, here and below.
+fn Case.signature(self) -> Signature {
+  derivatives = @plain.equations.map(equation => {
+    Set.of(equation.derivatives.filter_map(name => Size.of(try @unknowns.find(name))))
+  })
+
+  Signature { incidence: @system(), derivatives }
+}
+
+fn Case.highest_order(self, times: Times, name: Text) -> Int {
+  var highest = 0
+  for row, equation in @plain.equations {
+    if equation.values.has(name) { highest = max(highest, times[row]) }
+    if equation.derivatives.has(name) { highest = max(highest, times[row] + 1) }
+  }
+
+  highest
+}
+
+fn Case.differentiated(self, times: Times) -> Case {
+  unknowns = @unknowns.map(name => match @highest_order(times, name) {
+    0 => name
+    1 => "der({name})"
+    order => "der({name}, {order})"
+  })
+
+  wordings = List.filled_by(times.size, row => match times[row] {
+    0 => @wordings[row]
+    1 => "{@wordings[row]}, differentiated once"
+    count => "{@wordings[row]}, differentiated {count} times"
+  })
+
+  rows = slow.unknowns_after(@signature(), times)
+  Case {
+    ..self,
+    unknowns,
+    wordings,
+    mentions: rows.map(row => row.map(column => unknowns[column])),
+  }
+}
+
+// Each tie's paragraph. `listed` has the model's variables in the order in which parts list them.
+fn Case.expected_ties(self, times: Times, listed: [Text]) -> List<Text> {
+  var pieces = List<List<Size>>()
+  for row, names in @mentions {
+    if times[row] == 0 { continue }
+    touched =
+      pieces.filter(piece => piece.any(other => @mentions[other].any(name => names.has(name))))
+    pieces.retain(piece => not touched.has(piece))
+    pieces.push(touched.flat_map(piece => piece) + [Size(row)])
+  }
+
+  states = listed.filter(name => @plain.equations.any(equation => equation.derivatives.has(name)))
+  var paragraphs = List<Text>()
+  for state in states {
+    for piece in pieces {
+      variables = Set.of(piece.flat_map(row => @mentions[row])).keys()
+      own = states.filter(name => variables.has(name))
+      expect not own.is_empty()
+      if own[0] != state { continue }
+      free = variables.sum(name => @highest_order(times, name)) - piece.sum(row => times[row])
+      expect 0 <= free < own.size
+      counts = "{count_of(own.size, "state")}, with {count_of(free, "free initial value")}"
+      paragraphs.push("Tie at {state}: {counts}.\n  States:\n    {own.join("\n    ")}")
+    }
+  }
+
+  paragraphs
+}
+
+fn listed_variables(files: [File]) -> List<Text> {
+  library = Library.new(files.flat_map(file => parser.parse(0, file.bytes)))
+  flat.flatten(library, "Pack").tree.variables.map(variable => variable.name)
+}
+
+fn Case.check_reduction(self, report: Str) {
+  times = pantelides.times(@signature())
+  paragraphs = report.split_text("\n\n").list()
+  last = paragraphs.size - 1
+  expect paragraphs[1..last].map(text => copy text)
+    == @expected_ties(times, listed_variables(@files))
+
+  // Apart from its ties and its last sentence, it's the usual report on the differentiated system.
+  count = times.count(each => each > 0)
+  ending = if count == 0 {
+    "\n"
+  } else {
+    " It needs {count_of(count, "equation")} differentiated.\n"
+  }
+
+  verdict = paragraphs[last].strip_suffix(ending) else panic("the verdict ends wrongly")
+  case = @differentiated(times)
+  :sound(solution) = diagnosis.diagnose(case.system()) else panic("it's been reduced")
+  case.check_solution("{paragraphs[0]}\n\n{verdict}\n", solution)
+}
+
+fn check_reduced_report(seed: Int, flaw_count: FlawCount) {
+  case = Case.new(drafts.draw(seed, flaw_count, drafts.high_der_chance), seed).merged()
+  outcome = checker.check(case.files, "Pack", may_reduce: true)
+  expected = diagnosis.diagnose(case.system())
+  expect outcome.is_sound == (expected is :sound(_))
+  expect not outcome.report.contains("high index")
+  match expected {
+    :sound(_) => case.check_reduction(outcome.report)
+    :faulty(faults) => case.check_faults(outcome.report, faults)
+  }
+}
+
+test "a reduced report shows the orders, counts, blocks and ties that it should" (seed: Int) {
+  check_reduced_report(seed, 0)
+}
+
+test "a reduced report shows the parts that it should, in plain names" (
+  seed: Int,
+  flaw_count: FlawCount,
+) {
+  check_reduced_report(seed, flaw_count)
 }
 
 fn report_on(text: Str) -> Text {
