@@ -264,6 +264,15 @@ pub fn Model.incidence(self, states: States = :known) -> Incidence {
 
 // The same table with each variable's derivatives counted as that variable, and their orders.
 pub fn Model.signature(self) -> Signature {
+  claim result.incidence.rows.size == result.derivatives.size == @equations.size
+  claim result.incidence.column_count == @unknowns.size
+  claim every row, equation in @equations {
+    every column, unknown in @unknowns {
+      result.incidence.rows[row].has(column) == is_mentioned(equation, unknown, :differentiated)
+        and result.derivatives[row].has(column) == equation.derivatives.has(unknown.variable)
+    }
+  }
+
   Signature {
     incidence: @incidence(:differentiated),
     derivatives: @equations.map(equation => Set.of(@unknowns_for(equation.derivatives))),

@@ -1,6 +1,8 @@
 // Diagnoses a system whose equations may be differentiated, which reduces its index.
+import ./blocks
 import ./diagnosis { Faults, Solution }
 import ./differentiation
+import ./plans
 import ./signature { Signature, Times }
 import ./ties { Tie }
 
@@ -15,6 +17,22 @@ pub data Reduction {
 }
 
 pub fn reduce(signature: Signature) -> Verdict {
+  claim if result is :sound(found) {
+    plans.is_fewest(signature, found.times) and signature.are_highest(found.times, found.orders)
+  }
+
+  claim if result is :sound(found) and signature.differentiated(found.times) returns system {
+    found.solution.pairs.fits(system)
+      and found.solution.pairs.is_complete()
+      and blocks.is_solving_order(system, found.solution.pairs, found.solution.blocks)
+      and blocks.are_inseparable(system, found.solution.pairs, found.solution.blocks)
+  }
+
+  // So all that's proved of a faulty system's parts holds for these.
+  claim if result is :faulty(faults) and diagnosis.diagnose(signature.incidence) returns merged {
+    merged == :faulty(faults)
+  }
+
   complete = match diagnosis.diagnose(signature.incidence) {
     :sound(merged) => merged.pairs
     :faulty(faults) => return :faulty(faults)

@@ -11,6 +11,8 @@ pub data Tie {
 
 // The ties are in the order of their first states. `times` has to be the fewest that are enough.
 pub fn find(signature: Signature, times: Times) -> List<Tie> {
+  proved require times.size == signature.incidence.rows.size
+
   written_orders = signature.highest_orders(List.filled(times.size, 0))
   orders = signature.highest_orders(times)
   marks: List<Size?> = times.map(count => if count > 0 { some(count) } else { none })
