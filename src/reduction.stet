@@ -21,6 +21,7 @@ pub fn reduce(signature: Signature) -> Verdict {
     plans.is_fewest(signature, found.times) and signature.are_highest(found.times, found.orders)
   }
 
+  claim if result is :sound(found) { ties.are_ties(signature, found.times, found.ties) }
   claim if result is :sound(found) and signature.differentiated(found.times) returns system {
     found.solution.pairs.fits(system)
       and found.solution.pairs.is_complete()
