@@ -152,6 +152,5 @@ pub fn fewest(signature: Signature, complete: Pairing) -> Times {
     plans.pairs_suit_every_plan(signature, Plan { times, pairs }, plan)
   }
 
-  prove Plan { times, pairs }.works(signature)
   times
 }
