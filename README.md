@@ -37,6 +37,47 @@ in its numbers, as a circuit with no ground is, or one that says the same thing 
 passes if an unknown's only equation has it in the condition of an `if` that isn't settled, or in a
 branch of one that's never taken.
 
+## Reducing the index
+A correct model can tie its states together, as cells that share a heat port do. It's then of *high
+index*, and is reported as faulty. `--reduce` differentiates equations as a solver would, each as
+few times as it can:
+
+    $ cat drive.eqs
+    model Drive {
+      unknown x, v, F;
+      path: x = sin(time);
+      speed: der(x) = v;
+      force: 2 * der(v) = F;
+    }
+    $ tmp/main --reduce drive.eqs
+    1. der(x, 2)  from  path: x = sin(time), differentiated 2 times  (drive.eqs:3)
+    2. der(v)     from  speed: der(x) = v, differentiated once  (drive.eqs:4)
+    3. F          from  force: 2 * der(v) = F  (drive.eqs:5)
+
+    Tie at v: 2 states, with 0 free initial values.
+      States:
+        v
+        x
+
+    Drive is structurally sound: 3 equations in 3 blocks. It needs 2 equations differentiated.
+
+Each variable is solved for at its highest order, and its lower orders count as known. `der(x, 2)`
+is a second derivative, which only a report can write.
+
+A *tie* is a group of differentiated equations that are connected by the variables that they
+mention. Its count says how many initial values to give for its states. **It doesn't choose which
+states to keep,** because that depends on the numbers. A state that's in no tie needs its own
+initial value, as usual. `--brief` keeps each tie's first line.
+
+If no amount of differentiating would do, the model is faulty. Its parts are then found with each
+variable and its derivatives as one unknown, so ties aren't blamed. A model that's sound without
+`--reduce` gets the same report with it.
+
+The limits count a model before it's differentiated. A pack of a million equations takes about 4 s
+and 1 GB to reduce, with one large tie or thousands of small ones, and so does a chain of a million
+integrators. It can take minutes if a million equations are tangled in one loop, and some of them
+need differentiating a dozen times or more.
+
 ## Writing models
 
     connector Pin { potential v; flow i; }   // as many potentials as flows
@@ -95,6 +136,11 @@ size, an index, a range or a parameter's value. These are settled:
 such as `0 < k < 3`. Write that one as `0 < k and k < 3`. An `if` that isn't settled mentions both
 of its branches, and the rest of its condition.
 
+**A parameter can't hold a comparison,** since that isn't a whole number. Use an `if` to make it one:
+
+    parameter on = m == 1;                    // `if on` isn't settled, and mentions both branches
+    parameter on = if m == 1 then 1 else 0;   // write this instead
+
 The branch that isn't taken is passed over, and so is any settled piece of an `if`'s condition. It
 mentions nothing, a `der` in it makes no state, and its indexes and ranges aren't checked. A misspelt
 name there is still a mistake, and so is a parameter that depends on itself. Reports show each
@@ -122,6 +168,15 @@ number. They cover every run that ends with an answer.
   twice, even in parts of different kinds.
 - However the table's equations and unknowns are reordered, the parts are the same, and each lists
   the same equations and unknowns.
+- When a model is reduced:
+  - The table has just the variables that were found in each equation, and says which are under
+    `der`.
+  - A faulty model's parts are those of that table, so all of the above holds for them.
+  - A sound model's equations are differentiated enough to pair them all, and no other choice that
+    does so differentiates any equation less. Each variable's unknown is its highest order.
+  - Its pairs and blocks follow the rules above, for the differentiated system.
+  - Its ties are the connected pieces of the differentiated equations. Their states, their order and
+    their counts of free initial values are only tested.
 - A running count of a model's size is refused just when it goes over its limit. Finding what to add
   to it is only tested.
 
@@ -135,6 +190,9 @@ number. They cover every run that ends with an answer.
     the right names, and that a written equation's place is the line that it's on
   - that a model is too large just if it's over a limit, in any order of its source
   - that reordering the source text leaves the whole report the same, apart from its places
+  - with `--reduce`, that the report shows the parts, or the orders, differentiations, blocks and
+    ties, that a plain version finds, that reordering the source changes only its places, and that
+    a model that's already sound gets the same report
 - On generated conditions: that a model gets the same mentions and verdict as it does with each
   settled `if` replaced by its chosen branch.
 - Against a plain version: that a junction gets just its equations, however it's spelled, and for
@@ -144,8 +202,9 @@ number. They cover every run that ends with an answer.
 - That the program gives an answer at all, and doesn't panic or run forever: on all of the above,
   and on a model at each limit.
 - That a runaway size is refused within seconds: by examples.
-- That its time follows the model's size: on drawn grids of one to three dimensions.
+- That its time follows the model's size: on drawn grids of one to three dimensions, and with
+  `--reduce`, on five models of a million equations.
 
-src/checker.stet shows the stages in order. src/diagnosis.stet, src/guarantees.stet and
-src/flat.stet state the main claims, in terms that src/blocks.stet, src/pieces.stet and
-src/spares.stet define. NOTES.md has the finer rules.
+src/checker.stet shows the stages in order. src/diagnosis.stet, src/reduction.stet,
+src/guarantees.stet and src/flat.stet state the main claims, in terms that src/blocks.stet,
+src/pieces.stet, src/spares.stet and src/plans.stet define. NOTES.md has the finer rules.
