@@ -16,6 +16,8 @@ None.
 10. With `--reduce`, no equation is differentiated more often than it has to be, and rules 1 to 6 hold for what's reported.
 11. A model that's sound without `--reduce` gets exactly the same report with it.
 12. Reordering my source never changes the ties, or how often an equation is differentiated.
+13. With `--fold`, every equation of a solving order is shown or counted exactly once, on a line whose equation is alike.
+14. `--fold` changes only how a solving order is shown. The blocks, the ties, the verdict and the exit code stay the same, and so does a faulty or a brief report.
 
 ## Other rules that a user would notice
 - Models are written in the program's own language. Its connections follow Modelica's rules, but it doesn't read Modelica files.
@@ -37,6 +39,8 @@ None.
 - An order is written like an index, with no commas, as in `der(x, 1000)`. A count has them, as in `differentiated 1,000 times`.
 - The limits count a model before it's differentiated.
 - Within a block, the pairing that's shown is one of several, and means nothing more.
+- A folded step isn't a block, and rule 5 is about blocks. A line that's shown never depends on a later step, but one that's only counted can, as when two equations take turns along a chain.
+- For `--fold`, two kinds of connector are different even if they have the same members. An `unconnected` equation is made in the model that leaves the connector open, which for the checked model's own connectors is that model.
 - Only one mistake is reported, which needn't be the earliest in the source. Names are checked in every model, but sizes and indexes only in the one that's expanded.
 - A declaration can use only its own model's parameters. A parameter is a single number, a setting applies to every element of an array, and a connector holds no arrays.
 - `3.0` and `7 / 2` aren't whole numbers. `div` rounds down, and `mod` has its divisor's sign. A range whose end is below its start is empty.
