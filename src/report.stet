@@ -3,6 +3,7 @@
 import unicode
 import ./diagnosis { Diagnosis, Faults, Solution }
 import ./flat { Model }
+import ./listing
 import ./parts { Part }
 import ./reduction { Reduction, Verdict }
 import ./source { Place }
@@ -67,28 +68,26 @@ fn Report.equation_text(self, number: Size) -> Text {
 }
 
 fn Report.add_blocks(edit self, solution: Solution) {
+  lines = listing.lines(solution)
+  steps = lines.chunks_by(line => line.block)
   names = List.filled_by(@model.unknowns.size, unknown => @unknown_name(unknown))
-  name_width = names.map(name => unicode.display_width(name)).max() else 0
-  number_width = "{solution.blocks.size}.".size
-  for at, block in solution.blocks {
+  name_width = lines.map(line => unicode.display_width(names[line.unknown])).max() else 0
+  number_width = "{steps.size}.".size
+  for at, step in steps {
+    block = solution.blocks[step[0].block]
     var margin = "{at + 1}.".pad_start(number_width)
     if block.size > 1 {
       @line("{margin} Solve these {block.size.with_commas()} together:")
       margin = "|".pad_start(number_width)
     }
 
-    pairs = block.map(equation => {
-      (solution.pairs.column_of[equation] else panic("a sound model has every pair"), equation)
-    })
-
-    for (unknown, equation) in pairs.sorted() {
-      @line(
-        "{margin} {unicode.pad_end(names[unknown], name_width)}  from  {@equation_text(equation)}"
-      )
+    for line in step {
+      name = unicode.pad_end(names[line.unknown], name_width)
+      @line("{margin} {name}  from  {@equation_text(line.equation)}")
     }
   }
 
-  if not solution.blocks.is_empty() { @line("") }
+  if not steps.is_empty() { @line("") }
 }
 
 fn Report.add_tie(edit self, tie: Tie) {
