@@ -15,6 +15,7 @@ pub fn check(
   model_name: Str? = none,
   is_brief: Bool = false,
   may_reduce: Bool = false,
+  is_folded: Bool = false,
 ) -> Outcome {
   var definitions = List<Definition>()
   for number, file in files { definitions.append(parser.parse(number, file.bytes)) }
@@ -26,9 +27,12 @@ pub fn check(
     verdict = reduction.reduce(model.signature())
     return Outcome {
       is_sound: verdict is :sound(_),
-      report: report.write_reduced(model, verdict, names, is_brief),
+      report: report.write_reduced(model, verdict, names, is_brief, is_folded),
     }
   }
 
-  Outcome { is_sound: found is :sound(_), report: report.write(model, found, names, is_brief) }
+  Outcome {
+    is_sound: found is :sound(_),
+    report: report.write(model, found, names, is_brief, is_folded),
+  }
 }

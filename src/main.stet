@@ -1,4 +1,4 @@
-// eqcheck [--model NAME] [--brief] [--reduce] FILE...
+// eqcheck [--model NAME] [--brief] [--reduce] [--fold] FILE...
 //
 // Reads the files, has the checker judge them, and turns the outcome into an exit code.
 import cli
@@ -15,6 +15,7 @@ data Options {
   model: Text?,  // the model to check, if not the one that no other uses
   brief: Bool,   // don't list equations and unknowns
   reduce: Bool,  // differentiate equations where that's needed, to reduce the index
+  fold: Bool,    // show a solving order's repeated lines once, with a count
 }
 
 type Files = List<cli.FileOrDash> where it.size > 0
@@ -53,7 +54,7 @@ fn main() -> u8 {
 
   // Names in the source are composed, so this one has to be too.
   model = options.model.map(name => unicode.nfc(name))
-  outcome = checker.check(files, model, options.brief, options.reduce) catch e {
+  outcome = checker.check(files, model, options.brief, options.reduce, options.fold) catch e {
     return report_mistake(e, files)
   }
 

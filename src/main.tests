@@ -167,3 +167,27 @@ test "a model of high index is told to try --reduce, and is sound with it" with 
       == CommandResult { stdout: reduced }
   })
 }
+
+test "--fold works with the other options" with scenarios {
+  model = `model Mass { unknown x, v; x = time; der(x) = v; } model Two { Mass m[2]; } model B {}`
+  report = """
+    1. der(m[1].x)  from  m[1]: x = time, differentiated once  (stdin:1)  and 1 more like it
+    2. m[1].v       from  m[1]: der(x) = v  (stdin:1)  and 1 more like it
+
+    Tie at m[1].x: 1 state, with 0 free initial values.
+      States:
+        m[1].x
+
+    Tie at m[2].x: 1 state, with 0 free initial values.
+      States:
+        m[2].x
+
+    Two is structurally sound: 4 equations in 4 blocks. It needs 2 equations differentiated.
+
+    """
+  with_tool(() => {
+    expect run_command("- --fold --reduce -m Two", input: model) == CommandResult { stdout: report }
+    expect run_command("- --fold -m Two", input: model) == run_command("- -m Two", input: model)
+    expect run_command("parts pack --fold --brief") == run_command("parts pack --brief")
+  })
+}

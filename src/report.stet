@@ -3,7 +3,8 @@
 import unicode
 import ./diagnosis { Diagnosis, Faults, Solution }
 import ./flat { Model }
-import ./listing
+import ./likeness
+import ./listing { Line }
 import ./parts { Part }
 import ./reduction { Reduction, Verdict }
 import ./source { Place }
@@ -19,7 +20,14 @@ type Basis =
   | merged                   // the variable and all of its derivatives, as one
   | reduced(read Reduction)  // its highest order, once equations have been differentiated
 
-type Report { model: read Model, basis: Basis, files: [Text], is_brief: Bool, text: Text = "" }
+type Report {
+  model: read Model,
+  basis: Basis,
+  files: [Text],
+  is_brief: Bool,
+  is_folded: Bool,
+  text: Text = "",
+}
 
 fn equations(count: Int) -> Text { count.with_noun("equation", "equations") }
 fn unknowns(count: Int) -> Text { count.with_noun("unknown", "unknowns") }
@@ -67,8 +75,25 @@ fn Report.equation_text(self, number: Size) -> Text {
   "{text}  {@place_text(equation.place)}"
 }
 
-fn Report.add_blocks(edit self, solution: Solution) {
+fn Report.shown_lines(self, solution: Solution) -> List<Line> {
   lines = listing.lines(solution)
+  if not @is_folded { return lines }
+  class_of = if @basis is :reduced(reduction) {
+    likeness.classes(@model, reduction.times)
+  } else {
+    likeness.classes(@model, List.filled(@model.equations.size, 0))
+  }
+
+  listing.fold(lines, solution.blocks, class_of)
+}
+
+table others_text(count: Size) -> Text {
+  0    => ""
+  else => "  and {count.with_commas()} more like it"
+}
+
+fn Report.add_blocks(edit self, solution: Solution) {
+  lines = @shown_lines(solution)
   steps = lines.chunks_by(line => line.block)
   names = List.filled_by(@model.unknowns.size, unknown => @unknown_name(unknown))
   name_width = lines.map(line => unicode.display_width(names[line.unknown])).max() else 0
@@ -83,7 +108,7 @@ fn Report.add_blocks(edit self, solution: Solution) {
 
     for line in step {
       name = unicode.pad_end(names[line.unknown], name_width)
-      @line("{margin} {name}  from  {@equation_text(line.equation)}")
+      @line("{margin} {name}  from  {@equation_text(line.equation)}{others_text(line.others)}")
     }
   }
 
@@ -179,9 +204,16 @@ fn Report.add_faults(edit self, faults: Faults) {
   @line("{@model_name()} can't be solved: it has {size}, with {counts.join(" and ")}.")
 }
 
-// `files` has the names for places. A brief report lists no equations or unknowns.
-pub fn write(model: Model, found: Diagnosis, files: [Text], is_brief: Bool) -> Text {
-  var report = Report { model, basis: :as_written, files, is_brief }
+// `files` has the names for places. A brief report lists no equations or unknowns. A folded one
+// has one line for equations that are alike in its solving order.
+pub fn write(
+  model: Model,
+  found: Diagnosis,
+  files: [Text],
+  is_brief: Bool,
+  is_folded: Bool,
+) -> Text {
+  var report = Report { model, basis: :as_written, files, is_brief, is_folded }
   match found {
     :sound(solution) => report.add_solution(solution)
     :faulty(faults) => report.add_faults(faults)
@@ -191,8 +223,14 @@ pub fn write(model: Model, found: Diagnosis, files: [Text], is_brief: Bool) -> T
 }
 
 // The same, for a model that isn't sound as it's written.
-pub fn write_reduced(model: Model, verdict: Verdict, files: [Text], is_brief: Bool) -> Text {
-  var report = Report { model, basis: :merged, files, is_brief }
+pub fn write_reduced(
+  model: Model,
+  verdict: Verdict,
+  files: [Text],
+  is_brief: Bool,
+  is_folded: Bool,
+) -> Text {
+  var report = Report { model, basis: :merged, files, is_brief, is_folded }
   match verdict {
     :sound(reduction) => {
       report.basis = :reduced(reduction)

@@ -1,0 +1,216 @@
+// What `--fold` reports.
+import ./checker { File, Outcome }
+
+fn folded(name: Str, text: Str, may_reduce: Bool = false) -> Outcome {
+  checker.check([File { name, bytes: text.bytes }], may_reduce: may_reduce, is_folded: true)
+}
+
+test "an equation is folded across components" {
+  model = """
+    model Cell \{
+      unknown soc, v;
+      voltage: v = 3 + soc;
+      charge: der(soc) = -v / 100;
+    }
+    model Shelf \{
+      Cell cell[12];
+    }
+    """
+  report = """
+    1. cell[1].v         from  cell[1].voltage: v = 3 + soc  (cells.eqs:3)  and 11 more like it
+    2. der(cell[1].soc)  from  cell[1].charge: der(soc) = -v / 100  (cells.eqs:4)  and 11 more like it
+
+    Shelf is structurally sound: 24 equations in 24 blocks.
+
+    """
+  expect folded("cells.eqs", model) == Outcome { is_sound: true, report }
+}
+
+test "an equation is folded across a loop's turns, and the count has commas" {
+  model = """
+    model Rod \{
+      parameter n = 1500;
+      unknown T[n], mean;
+      for k in 1:n \{ heat: T[k] = 298 + k * time; }
+      mean = sum(T[k] for k in 1:n) / n;
+    }
+    """
+  report = """
+    1. T[1]  from  heat: T[k] = 298 + k * time, for k = 1  (rod.eqs:4)  and 1,499 more like it
+    2. mean  from  mean = sum(T[k] for k in 1:n) / n  (rod.eqs:5)
+
+    Rod is structurally sound: 1,501 equations in 1,501 blocks.
+
+    """
+  expect folded("rod.eqs", model) == Outcome { is_sound: true, report }
+}
+
+test "a block of several equations is folded apart from the blocks of one" {
+  model = """
+    connector Pin \{ potential v; flow i; }
+    model Resistor \{
+      Pin p, n;
+      ohm: p.v - n.v = 2 * p.i;
+      current: p.i + n.i = 0;
+    }
+    model Source \{
+      Pin p;
+      p.v = 12 + p.i;
+    }
+    model Ground \{
+      Pin p;
+      p.v = 0;
+    }
+    model String \{
+      Source a;
+      Resistor r[3];
+      Ground z;
+      connect(a.p, r[1].p);
+      for k in 1:2 \{ connect(r[k].n, r[k + 1].p); }
+      connect(r[3].n, z.p);
+    }
+    """
+  report = """
+    1. z.p.v     from  z: p.v = 0  (string.eqs:13)
+    2. r[3].n.v  from  connection: r[3].n.v = z.p.v  (string.eqs:21)
+    3. Solve these 12 together:
+     | a.p.i     from  a: p.v = 12 + p.i  (string.eqs:9)
+     | a.p.v     from  connection: a.p.v = r[1].p.v  (string.eqs:19)  and 2 more like it
+     | r[1].n.i  from  r[1].current: p.i + n.i = 0  (string.eqs:5)  and 1 more like it
+     | r[1].p.i  from  connection: a.p.i + r[1].p.i = 0  (string.eqs:19)  and 2 more like it
+     | r[1].p.v  from  r[1].ohm: p.v - n.v = 2 * p.i  (string.eqs:4)  and 2 more like it
+    4. r[3].n.i  from  r[3].current: p.i + n.i = 0  (string.eqs:5)
+    5. z.p.i     from  connection: r[3].n.i + z.p.i = 0  (string.eqs:21)
+
+    String is structurally sound: 16 equations in 5 blocks. The largest has 12 equations.
+
+    """
+  expect folded("string.eqs", model) == Outcome { is_sound: true, report }
+}
+
+test "equations that only have the same text or line aren't alike" {
+  model = """
+    model A \{ unknown x; x = 1; }
+    model B \{ unknown x; x = 1; }
+    model Twins \{
+      A left, right;
+      B 셀;
+      unknown y, z;
+      y = 1; z = 1;
+    }
+    """
+  report = """
+    1. y       from  y = 1  (twins.eqs:7)
+    2. z       from  z = 1  (twins.eqs:7)
+    3. left.x  from  left: x = 1  (twins.eqs:1)  and 1 more like it
+    4. 셀.x    from  셀: x = 1  (twins.eqs:2)
+
+    Twins is structurally sound: 5 equations in 5 blocks.
+
+    """
+  expect folded("twins.eqs", model) == Outcome { is_sound: true, report }
+}
+
+test "each block of several equations stays a step of its own" {
+  model = """
+    model Loop \{
+      unknown x[3], total;
+      for k in 1:3 \{ share: x[k] = k * total; }
+      whole: sum(x[k] for k in 1:3) = 1;
+    }
+    model Loops \{
+      Loop loop[2];
+    }
+    """
+  report = """
+    1. Solve these 4 together:
+     | loop[1].total  from  loop[1].share: x[k] = k * total, for k = 1  (loops.eqs:3)  and 2 more like it
+     | loop[1].x[1]   from  loop[1].whole: sum(x[k] for k in 1:3) = 1  (loops.eqs:4)
+    2. Solve these 4 together:
+     | loop[2].total  from  loop[2].share: x[k] = k * total, for k = 1  (loops.eqs:3)  and 2 more like it
+     | loop[2].x[1]   from  loop[2].whole: sum(x[k] for k in 1:3) = 1  (loops.eqs:4)
+
+    Loops is structurally sound: 8 equations in 2 blocks. The largest has 4 equations.
+
+    """
+  expect folded("loops.eqs", model) == Outcome { is_sound: true, report }
+}
+
+test "equations are alike only if they're differentiated equally often" {
+  model = """
+    model Drive \{
+      unknown x[3];
+      path: x[1] = sin(time);
+      for k in 1:2 \{ rate: der(x[k]) = x[k + 1]; }
+    }
+    model Drives \{
+      Drive d[2];
+    }
+    """
+  report = """
+    1. der(d[1].x[1], 2)  from  d[1].path: x[1] = sin(time), differentiated 2 times  (drives.eqs:3)  and 1 more like it
+    2. der(d[1].x[2])     from  d[1].rate: der(x[k]) = x[k + 1], for k = 1, differentiated once  (drives.eqs:4)  and 1 more like it
+    3. d[1].x[3]          from  d[1].rate: der(x[k]) = x[k + 1], for k = 2  (drives.eqs:4)  and 1 more like it
+
+    Tie at d[1].x[1]: 2 states, with 0 free initial values.
+      States:
+        d[1].x[1]
+        d[1].x[2]
+
+    Tie at d[2].x[1]: 2 states, with 0 free initial values.
+      States:
+        d[2].x[1]
+        d[2].x[2]
+
+    Drives is structurally sound: 6 equations in 6 blocks. It needs 4 equations differentiated.
+
+    """
+  expect folded("drives.eqs", model, may_reduce: true) == Outcome { is_sound: true, report }
+}
+
+test "each flow of an open connector has its own line" {
+  model = """
+    connector Port \{ potential p, h; flow m, q; }
+    model Tank \{
+      Port port;
+      pressure: port.p = 1 + port.m;
+      enthalpy: port.h = 2 + port.q;
+    }
+    model Farm \{
+      Tank tank[3];
+    }
+    """
+  report = """
+    1. tank[1].port.m  from  unconnected: tank[1].port.m = 0  (open.eqs:8)  and 2 more like it
+    2. tank[1].port.q  from  unconnected: tank[1].port.q = 0  (open.eqs:8)  and 2 more like it
+    3. tank[1].port.h  from  tank[1].enthalpy: port.h = 2 + port.q  (open.eqs:5)  and 2 more like it
+    4. tank[1].port.p  from  tank[1].pressure: port.p = 1 + port.m  (open.eqs:4)  and 2 more like it
+
+    Farm is structurally sound: 12 equations in 12 blocks.
+
+    """
+  expect folded("open.eqs", model) == Outcome { is_sound: true, report }
+}
+
+test "a faulty model's equations aren't folded" {
+  model = """
+    model Spare \{
+      unknown x;
+      for k in 1:3 \{ fix: x = k; }
+    }
+    """
+  report = """
+    Overdetermined: 3 equations for 1 unknown, 2 too many.
+      Unknowns:
+        x
+      Equations:
+        fix: x = k, for k = 1  (spare.eqs:3)
+        fix: x = k, for k = 2  (spare.eqs:3)
+        fix: x = k, for k = 3  (spare.eqs:3)
+      Look at Spare (spare.eqs:1), which has 2 equations too many of its own.
+
+    Spare can't be solved: it has 3 equations for 1 unknown, with 1 overdetermined part.
+
+    """
+  expect folded("spare.eqs", model) == Outcome { is_sound: false, report }
+}
