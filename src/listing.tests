@@ -1,5 +1,8 @@
 // What `--fold` reports.
+import unicode
 import ./checker { File, Outcome }
+import ./drafts { FlawCount }
+import ./spelling
 
 fn folded(name: Str, text: Str, may_reduce: Bool = false) -> Outcome {
   checker.check([File { name, bytes: text.bytes }], may_reduce: may_reduce, is_folded: true)
@@ -213,4 +216,159 @@ test "a faulty model's equations aren't folded" {
 
     """
   expect folded("spare.eqs", model) == Outcome { is_sound: false, report }
+}
+
+// Each line's unknown and the number of others that it counts, in a folded report on this model.
+fn counts_in(model: Str) -> Text {
+  pins = `connector Pin { potential v; flow i; } model Load { Pin p; p.v = p.i; }`
+  files = [File { name: "m", bytes: "{model} {pins}".bytes }]
+  report = checker.check(files, "A", is_folded: true).report
+  report.lines()
+    .filter(line => line.contains("  from  "))
+    .map(line => {
+      name = line.words().get(1) else panic("an unknown follows the margin")
+      if line.cut_text(")  and ").1 is some(rest) { "{name}+{rest.cut(' ').0}" } else { "{name}" }
+    })
+    .join(" ")
+}
+
+test counts_in {
+  `model A {}`                                      => ""
+  // The same text twice is two equations, even with the same label, and in one block.
+  `model A { unknown x, y; e: x = y; e: x = y; }`   => "x y"
+  // An equation is the same one whichever branch is taken.
+  `model A { unknown x[3]; for k in 1:3 { x[k] = if k == 1 then 0 else x[k - 1]; } }` => "x[1]+2"
+  // Two equations that take turns along a chain are two steps.
+  `model A { unknown x[3], y[2]; x[1] = 0; for k in 1:2 { y[k] = x[k]; x[k + 1] = y[k]; } }` => "x[1] y[1]+1 x[2]+1"
+  // A whole block can fold into one line.
+  `model A { unknown x[2]; for k in 1:2 { x[1] = k * x[2]; } }` => "x[1]+1"
+  // A label doesn't make an equation a generated one.
+  `model A { Pin p; unconnected: p.v = 0; }`        => "p.v p.i"
+  // The model's own connector is left open in the same model as its component's.
+  `model A { Pin p; Load a; p.v = 0; }`             => "p.v a.p.i+1 a.p.v"
+  // These are left open in two models, one of which is used twice.
+  `model A { Load a; B b[2]; } model B { Load c; }` => "a.p.i a.p.v+2 b[1].c.p.i+1"
+  // Two kinds of connector have the same members.
+  `model A { Pin p; Peg q; p.v = 0; q.v = 0; } connector Peg { potential v; flow i; }` => "p.v q.v p.i q.i"
+}
+
+test "the columns are as wide as what's shown" {
+  model = `model A { unknown x[100]; for k in 1:100 { x[k] = 0; } }`
+  expect folded("m", model).report
+    .starts_with("1. x[1]  from  x[k] = 0, for k = 1  (m:1)  and 99 more like it\n\n")
+}
+
+// A plain version, which folds the text of a report on a draft by the rules in README.md.
+
+data Row { unknown: Text, equation: Text, likeness: Text, others: Int = 0 }
+data Step { heading: Text? = none, rows: List<Row> = [] }
+
+// A text that's the same for two of a report's equations just if they're alike. In a draft, each
+// statement has a line of its own, and no two kinds of connector share a member's name.
+fn likeness_of(files: [File], shown: Str) -> Text {
+  (wording, some(rest)) = shown.cut_text("  (file") else panic("it has no place")
+  (text, times) = wording.cut_text(", differentiated ")
+  place = rest.trim_suffix(")")
+  title = text.cut(':').0
+  if title != "connection" and title != "unconnected" { return "{place} {times else ""}" }
+
+  // Its place is in the model that it's made in.
+  [some(file), some(line)] = place.split(':').map(part => part.to_int()) else panic("bad place")
+  above = files[file].bytes.utf8_lossy()
+  model = above.lines()[..line].last_where(each => each.starts_with("model "))
+    else panic("it's in no model")
+  member = text.trim_suffix(" = 0").cut_last('.').1 else panic("it ends with a connector's member")
+  "{title} {model} {member} {times else ""}"
+}
+
+fn read_steps(files: [File], order: Str) -> List<Step> {
+  var steps = List<Step>()
+  for line in order.lines() {
+    (margin, some(rest)) = line.trim_start().cut(' ') else panic("a line has no margin")
+    if margin != "|" { steps.push(Step {}) }
+    edit step = steps[steps.size - 1]
+    if rest.cut_text("  from  ") is (unknown, some(equation)) {
+      likeness = likeness_of(files, equation)
+      step.rows.push(Row { unknown: unknown.trim_end(), equation, likeness })
+    } else {
+      step.heading = rest
+    }
+  }
+
+  steps
+}
+
+fn fold_steps(steps: [Step]) -> List<Step> {
+  singles = steps.filter(step => step.heading is none).map(step => step.rows[0])
+  var kept = List<Step>()
+  for step in steps {
+    pool = if step.heading is none { singles } else { step.rows }
+    var rows = List<Row>()
+    for row in step.rows {
+      alike = pool.filter(other => other.likeness == row.likeness)
+      if alike[0] == row { rows.push(Row { ..row, others: alike.size - 1 }) }
+    }
+
+    if not rows.is_empty() { kept.push(Step { ..step, rows }) }
+  }
+
+  kept
+}
+
+fn write_steps(steps: [Step]) -> Text {
+  width = steps.flat_map(step => step.rows).map(row => unicode.display_width(row.unknown)).max()
+  var text = ""
+  for at, step in steps {
+    number = "{at + 1}.".pad_start("{steps.size}.".size)
+    if step.heading is some(heading) { text.add("{number} {heading}\n") }
+    margin = if step.heading is none { number } else { "|".pad_start(number.size) }
+    for row in step.rows {
+      text.add("{margin} {unicode.pad_end(row.unknown, width else 0)}  from  {row.equation}")
+      if row.others > 0 { text.add("  and {row.others.with_commas()} more like it") }
+      text.add("\n")
+    }
+  }
+
+  text
+}
+
+fn draft(seed: Int, flaw_count: FlawCount, is_tied: Bool) -> List<File> {
+  der_chance = if is_tied { drafts.high_der_chance } else { 0.01 }
+  spelling.files(drafts.draw(seed, flaw_count, der_chance), seed)
+}
+
+test "a folded report is the usual one, with its solving order folded" (seed: Int, is_tied: Bool) {
+  files = draft(seed, 0, is_tied)
+  usual = checker.check(files, "Pack", may_reduce: is_tied)
+  if not usual.is_sound { return }
+  (order, some(rest)) = usual.report.cut_text("\n\n") else panic("a blank line follows the blocks")
+  report = "{write_steps(fold_steps(read_steps(files, order)))}\n{rest}"
+  expect checker.check(files, "Pack", may_reduce: is_tied, is_folded: true)
+    == Outcome { is_sound: true, report }
+}
+
+test "a faulty or a brief report is the same with --fold" (
+  seed: Int,
+  flaw_count: FlawCount,
+  is_brief: Bool,
+  is_tied: Bool,
+) {
+  files = draft(seed, flaw_count, is_tied)
+  usual = checker.check(files, "Pack", is_brief, may_reduce: is_tied)
+  if is_brief or not usual.is_sound {
+    expect checker.check(files, "Pack", is_brief, may_reduce: is_tied, is_folded: true) == usual
+  }
+}
+
+// If they didn't, the tests that use them could pass and show little.
+test "drafts get every kind of folded line" {
+  lines = List
+    .filled_by(40, seed => {
+      checker.check(draft(seed, 0, seed % 2 == 0), "Pack", may_reduce: true, is_folded: true).report
+    })
+    .flat_map(report => report.lines().map(line => copy line))
+    .filter(line => line.ends_with(" more like it"))
+  for phrase in [" | ", "connection: ", "unconnected: ", ", for k0 = ", "differentiated"] {
+    expect lines.count(line => line.contains(phrase)) >= 3
+  }
 }
