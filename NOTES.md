@@ -41,6 +41,7 @@ None.
 - Within a block, the pairing that's shown is one of several, and means nothing more.
 - A folded step isn't a block, and rule 5 is about blocks. A line that's shown never depends on a later step, but one that's only counted can, as when two equations take turns along a chain.
 - For `--fold`, two kinds of connector are different even if they have the same members. An `unconnected` equation is made in the model that leaves the connector open, which for the checked model's own connectors is that model.
+- If a model has two written equations with the same label and text, at the same turn of their loops, they're listed in the order of the source. So swapping them can change which line of their block gets a count with `--fold`.
 - Only one mistake is reported, which needn't be the earliest in the source. Names are checked in every model, but sizes and indexes only in the one that's expanded.
 - A declaration can use only its own model's parameters. A parameter is a single number, a setting applies to every element of an array, and a connector holds no arrays.
 - `3.0` and `7 / 2` aren't whole numbers. `div` rounds down, and `mod` has its divisor's sign. A range whose end is below its start is empty.

@@ -37,6 +37,37 @@ in its numbers, as a circuit with no ground is, or one that says the same thing 
 passes if an unknown's only equation has it in the condition of an `if` that isn't settled, or in a
 branch of one that's never taken.
 
+## Folding repeated lines
+Every cell of a pack repeats the same few equations. `--fold` shows each once, and counts the rest:
+
+    $ cat cells.eqs
+    model Cell {
+      unknown soc, v;
+      voltage: v = 3 + soc;
+      charge: der(soc) = -v / 100;
+    }
+    model Shelf { Cell cell[12]; }
+    $ tmp/main --fold cells.eqs
+    1. cell[1].v         from  cell[1].voltage: v = 3 + soc  (cells.eqs:3)  and 11 more like it
+    2. der(cell[1].soc)  from  cell[1].charge: der(soc) = -v / 100  (cells.eqs:4)  and 11 more like it
+
+    Shelf is structurally sound: 24 equations in 24 blocks.
+
+Two equations are *alike* if they're differentiated equally often, or not at all, and either:
+- they come from the same written equation, in any component and any turn of a loop. Having the same
+  text or line isn't enough.
+- both are `connection` equations, or both `unconnected`, made in any use of the same model, for the
+  same potential or flow of the same kind of connector.
+
+Blocks of one equation that are alike become one step, where the first of them stood. A block of
+several equations stays a step of its own, and its alike lines become one in the same way.
+
+**A folded order is for reading, and not for solving step by step.** An equation that's only counted
+can need an unknown from a later step, as the coolant does on its way along examples/pack.eqs's plate.
+
+`--fold` works with the other options. It changes nothing in the ties, the last line, a faulty or a
+brief report, or the exit code. A pack of a million equations takes about 1 s.
+
 ## Reducing the index
 A correct model can tie its states together, as cells that share a heat port do. It's then of *high
 index*, and is reported as faulty. `--reduce` differentiates equations as a solver would, each as
@@ -147,7 +178,7 @@ name there is still a mistake, and so is a parameter that depends on itself. Rep
 equation as it was written.
 
 ## What's proved and what's tested
-Apart from the last one below, the proofs start from the expanded model, which lists the variables
+Apart from the last two below, the proofs start from the expanded model, which lists the variables
 that were found in each equation. They end at the diagnosis, which gives equations and unknowns by
 number. They cover every run that ends with an answer.
 
@@ -177,6 +208,10 @@ number. They cover every run that ends with an answer.
   - Its pairs and blocks follow the rules above, for the differentiated system.
   - Its ties are the connected pieces of the differentiated equations. Their states, their order and
     their counts of free initial values are only tested.
+- Given a solving order's lines and which equations are alike, folding shows or counts each line
+  exactly once. A line that's shown is the first of the alike lines in its block, or among the blocks
+  of one equation, and counts just the rest of those. Listing the lines, finding which are alike, and
+  the order and numbering of the steps are only tested.
 - A running count of a model's size is refused just when it goes over its limit. Finding what to add
   to it is only tested.
 
@@ -193,6 +228,8 @@ number. They cover every run that ends with an answer.
   - with `--reduce`, that the report shows the parts, or the orders, differentiations, blocks and
     ties, that a plain version finds, that reordering the source changes only its places, and that
     a model that's already sound gets the same report
+  - with `--fold`, that the report is the usual one as a plain version folds it, and that a faulty or
+    a brief one doesn't change
 - On generated conditions: that a model gets the same mentions and verdict as it does with each
   settled `if` replaced by its chosen branch.
 - Against a plain version: that a junction gets just its equations, however it's spelled, and for
@@ -203,8 +240,9 @@ number. They cover every run that ends with an answer.
   and on a model at each limit.
 - That a runaway size is refused within seconds: by examples.
 - That its time follows the model's size: on drawn grids of one to three dimensions, and with
-  `--reduce`, on five models of a million equations.
+  `--reduce` and `--fold`, on five and three models of a million equations.
 
 src/checker.stet shows the stages in order. src/diagnosis.stet, src/reduction.stet,
-src/guarantees.stet and src/flat.stet state the main claims, in terms that src/blocks.stet,
-src/pieces.stet, src/spares.stet and src/plans.stet define. NOTES.md has the finer rules.
+src/guarantees.stet, src/flat.stet and src/listing.stet state the main claims, in terms that
+src/blocks.stet, src/pieces.stet, src/spares.stet and src/plans.stet define. NOTES.md has the finer
+rules.

@@ -129,8 +129,8 @@ fn equations_of(tree: Tree, instance: Size) -> List<Equation> {
   var unrolled = Unrolled {}
   unrolled.add(tree, Scope { instance }, tree.instances[instance].template.statements)
 
-  // Equations that tie here read the same and mention the same variables, so it can't matter
-  // which of them was written first.
+  // Equations that tie here read the same and mention the same variables, so which of them was
+  // written first shows only in their places, and in what each is folded with.
   unrolled.equations.sort_by(
     equation => (equation.label[..], equation.text[..], equation.counters[..])
   )
