@@ -106,8 +106,8 @@ variable and its derivatives as one unknown, so ties aren't blamed. A model that
 
 The limits count a model before it's differentiated. A pack of a million equations takes about 4 s
 and 1 GB to reduce, with one large tie or thousands of small ones, and so does a chain of a million
-integrators. It can take minutes if a million equations are tangled in one loop, and some of them
-need differentiating a dozen times or more.
+integrators. It can take minutes if many equations are tangled in one loop, and some of them need
+differentiating a dozen times or more. One heated plate of 250,000 equations takes 100 s.
 
 ## Writing models
 
@@ -178,28 +178,31 @@ name there is still a mistake, and so is a parameter that depends on itself. Rep
 equation as it was written.
 
 ## What's proved and what's tested
-Apart from the last two below, the proofs start from the expanded model, which lists the variables
-that were found in each equation. They end at the diagnosis, which gives equations and unknowns by
-number. They cover every run that ends with an answer.
+The proofs cover the middle of the job: from the expanded equations, with the variables that were
+found in each, to the pairs, blocks and parts. **Reading and expanding your source, generating the
+connection equations and wording the report are only tested.** The proofs hold for every run that
+ends with an answer, and say nothing of how long it takes.
 
 **Proved:**
 - Every variable but the checked model's own inputs is one unknown, and is a state just if its
-  derivative was found somewhere. The table of mentions has just the unknowns that were found in each
-  equation, with a state's value counted as known.
+  derivative was found somewhere.
+- The checker works from a *table* of which unknowns each equation mentions. It has just those that
+  were found there, with a state's value counted as known.
 - Each equation is paired with at most one unknown, which it mentions, and each unknown with at most
   one equation. No other pairing has more pairs.
 - A system is called sound exactly when all of its equations and unknowns can be paired up.
 - Every equation of a sound system is listed once, in one block. No block is empty, or depends on an
   unknown that's solved in a later one. No order of solving could split a block.
-- A faulty system has at least one part. The overdetermined parts have exactly the equations that
-  some largest pairing leaves out, and each lists just the unknowns that its equations mention. The
-  underdetermined parts have exactly the unknowns that some largest pairing leaves out, and each
+- A faulty system has at least one part.
+- The overdetermined parts have exactly the equations that could be left over when as many pairs as
+  possible are made. Each lists just the unknowns that its equations mention.
+- The underdetermined parts have exactly the unknowns that could be left over in the same way. Each
   lists just the equations that mention its unknowns.
 - Each part is connected, and has too many or too few equations, as its kind says. Nothing is listed
   twice, even in parts of different kinds.
 - However the table's equations and unknowns are reordered, the parts are the same, and each lists
-  the same equations and unknowns.
-- When a model is reduced:
+  the same equations and unknowns. Reordering the source text is only tested.
+- With `--reduce`:
   - The table has just the variables that were found in each equation, and says which are under
     `der`.
   - A faulty model's parts are those of that table, so all of the above holds for them.
@@ -208,12 +211,12 @@ number. They cover every run that ends with an answer.
   - Its pairs and blocks follow the rules above, for the differentiated system.
   - Its ties are the connected pieces of the differentiated equations. Their states, their order and
     their counts of free initial values are only tested.
-- Given a solving order's lines and which equations are alike, folding shows or counts each line
-  exactly once. A line that's shown is the first of the alike lines in its block, or among the blocks
-  of one equation, and counts just the rest of those. Listing the lines, finding which are alike, and
-  the order and numbering of the steps are only tested.
-- A running count of a model's size is refused just when it goes over its limit. Finding what to add
-  to it is only tested.
+- With `--fold`, each line of a solving order is shown or counted exactly once. A line that's shown is
+  the first of the alike lines in its block, or among the blocks of one equation, and counts just the
+  rest of those. Listing the lines, finding which are alike, and the order and numbering of the steps
+  are only tested.
+- A count of a model's size is refused just when it goes over its limit. The counting itself, and
+  that the limits are the numbers given above, are only tested.
 
 **Only tested:**
 - On generated models, which have several files, nested components, arrays, loops, sums, switches
@@ -238,9 +241,12 @@ number. They cover every run that ends with an answer.
   to, the high-index hint and exit codes.
 - That the program gives an answer at all, and doesn't panic or run forever: on all of the above,
   and on a model at each limit.
-- That a runaway size is refused within seconds: by examples.
-- That its time follows the model's size: on drawn grids of one to three dimensions, and with
-  `--reduce` and `--fold`, on five and three models of a million equations.
+- That a runaway size is refused within seconds: by examples. It can take minutes or more if the
+  model also has a range that can't be worked out, as REVIEWS.md shows.
+- That its time follows the model's size: on generated grids of one to three dimensions, with neither
+  `--reduce` nor `--fold`.
+- That a million equations take under a minute: on five models with `--reduce`, and three with
+  `--fold`. Other models can take much longer to reduce.
 
 src/checker.stet shows the stages in order. src/diagnosis.stet, src/reduction.stet,
 src/guarantees.stet, src/flat.stet and src/listing.stet state the main claims, in terms that
