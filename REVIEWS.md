@@ -74,3 +74,63 @@ README.md or NOTES.md names each of these gaps. I tried them, and each could hur
   `time` and `der`, comments within comments, Hangul, a byte order mark and mixed line ends.
 - A file given twice, a folder, a file name that isn't UTF-8, a full or closed output, and a report
   piped back in.
+
+## 2027-01-07, again, at d203bdf
+One new bug, which is also a delay. I found no wrong verdict, part, block or folded count, and no
+panic. The code hasn't changed since the review above, so its bug is still open too.
+
+### Bug: a small model takes minutes if it has a long equation in a loop that's usually empty
+There's no `if` statement, so a loop of 0 or 1 turns is how to write an equation for only some pairs
+of cells. This script prints such a model, with a voltage table of 100 pieces. It has no mistake.
+
+    table = " ".join(f"if soc[j] < {k / 100} then {3 + k / 100} else" for k in range(1, 100))
+    print("""model Pack {
+      parameter n = 1000;
+      unknown soc[n], v[n];
+      for i in 1:n {
+        der(soc[i]) = v[i];
+        for j in 1:n {
+          for once in 1:(if j == i then 1 else 0) { v[j] = %s 4.2; }
+        }
+      }
+    }""" % table)
+
+- **Right answer:** sound, within a second or so. It has 2,000 equations, and 1% of the turns that
+  are allowed. With `j in i:i`, which gives the same equations, it takes 0.1 s, and so it does with
+  the table left out. With `n = 20000` it should be refused as too large, and README.md says that
+  takes a few seconds. With the table left out, that takes 4.5 s.
+- **What it did,** with `--brief`: the right verdict came after 60 s, and with `n = 2000` after 261 s.
+  With `n = 20000`, it had printed nothing when I stopped it after 300 s.
+- It doesn't take a table. I put 20 equations of one line each, with no `if`, in such a loop. A pack
+  of 4,416 cells took 50 s, against 0.2 s for the same equations from a direct loop. One of 44,160
+  took 199 s to be refused.
+
+### For the owner to decide
+README.md or NOTES.md names each of these, and the review above doesn't.
+
+1. **A correct component that's checked alone can be called faulty.**
+   `--model Resistor examples/parts.eqs` reports an overdetermined and an underdetermined part, and
+   so does `Cell`, since their pins count as open. The report doesn't say that this is to be expected.
+2. **A range that's written backwards drops its connections with no warning.** With `n:1` in the last
+   loop of examples/pack.eqs, no cell touches the cooling plate. The last line is just as before:
+   sound, with 44 equations in 30 blocks.
+3. **No limit counts parameters, though they can take most of the memory.** A million components of
+   one equation each need 650 MB with one parameter, and 4.5 GB with 100.
+4. **A flat table counts as nesting.** An `else if` chain of 500 pieces is refused as "nested more
+   than 500 deep", and one of 499 is accepted.
+
+### What I tried
+- 5,000 random models with nested components, arrays and three kinds of connector, against a version
+  of my own: verdicts, connection equations and the models that they're placed in, faulty equations
+  and unknowns, solving order, and each folded line and count. About 2,000 of them were sound.
+- For time, 4,000 random chains and grids of about 60,000 unknowns, most of them faulty, with sums
+  over rows and over everything. Then 4,000 random packs of about 100,000 equations with `--reduce`,
+  in series, in parallel and in ladders, with capacitors, inductors and shared heat ports. None took
+  a second.
+- Large source text, as an exporter would write it: 300,000 equations with chained parameters, 100,000
+  cells declared one by one, 100,000 models, a `connect` of 100,000, and components 10,000 deep. Each
+  took under 3 s. A component with 100,000 settings took 13 s, which no real model would have.
+- The deepest loops around the deepest expressions, of five kinds. None overflowed the stack, though
+  some took up to 37 s. A report of 4.6 GB reached its last line.
+- Each example cut short at every character, which always exited with 2. A link, pipes, `-` twice,
+  UTF-16, CP949, odd and repeated options, and huge powers.
