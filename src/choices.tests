@@ -67,7 +67,7 @@ test "one side can settle an `and` or an `or`, whatever the other holds" {
       """
 }
 
-test "a decimal or a parameter with no value settles nothing" {
+test "a decimal settles a condition, and a parameter with no value doesn't" {
   expect report_on("""
     model M \{
       parameter R = 0.5, mode;
@@ -78,11 +78,77 @@ test "a decimal or a parameter with no value settles nothing" {
     }
     """)
     == """
-      1. x  from  x = 1  (m:4)
-      2. y  from  0 = if R > 0 then x else y  (m:5)
-      3. z  from  0 = if mode == 1 then y else z  (m:6)
+      Overdetermined: 2 equations for 1 unknown, 1 too many.
+        Unknowns:
+          x
+        Equations:
+          0 = if R > 0 then x else y  (m:5)
+          x = 1  (m:4)
 
-      M is structurally sound: 3 equations in 3 blocks.
+      Underdetermined: 1 equation for 2 unknowns, 1 too few.
+        Unknowns:
+          y
+          z
+        Equations:
+          0 = if mode == 1 then y else z  (m:6)
+
+      M can't be solved: it has 3 equations for 3 unknowns, with 1 overdetermined part and 1 underdetermined part.
+
+      """
+}
+
+test "a fraction settles a condition" {
+  expect report_on("""
+    model M \{
+      parameter n = 3;
+      unknown x[n], y;
+      y = 1;
+      for k in 1:n \{ 0 = if k <= n / 2 then x[k] else y; }
+    }
+    """)
+    == """
+      Overdetermined: 3 equations for 1 unknown, 2 too many.
+        Unknowns:
+          y
+        Equations:
+          0 = if k <= n / 2 then x[k] else y, for k = 2  (m:5)
+          0 = if k <= n / 2 then x[k] else y, for k = 3  (m:5)
+          y = 1  (m:4)
+
+      Underdetermined: 0 equations for 1 unknown, 1 too few.
+        Unknowns:
+          x[2]
+
+      Underdetermined: 0 equations for 1 unknown, 1 too few.
+        Unknowns:
+          x[3]
+
+      M can't be solved: it has 4 equations for 4 unknowns, with 1 overdetermined part and 2 underdetermined parts.
+
+      """
+}
+
+test "a parameter that holds a settled condition is 1 or 0" {
+  expect report_on("""
+    model Part \{
+      parameter C = 0.0, on = 0;
+      unknown v, w[1 + on];
+      store: 1 - v = if C > 0 then C * der(v) else 0;
+      for k in 0:on \{ tap: w[k + 1] = if on and k > 0 then w[k] else v; }
+    }
+    model Rig \{
+      parameter mode = 1.0;
+      Part a(on = mode == 1), b(C = 2e-3, on = not 0.1 + 0.2 == 0.3);
+    }
+    """)
+    == """
+      1. a.v       from  a.store: 1 - v = if C > 0 then C * der(v) else 0  (m:4)
+      2. a.w[1]    from  a.tap: w[k + 1] = if on and k > 0 then w[k] else v, for k = 0  (m:5)
+      3. a.w[2]    from  a.tap: w[k + 1] = if on and k > 0 then w[k] else v, for k = 1  (m:5)
+      4. der(b.v)  from  b.store: 1 - v = if C > 0 then C * der(v) else 0  (m:4)
+      5. b.w[1]    from  b.tap: w[k + 1] = if on and k > 0 then w[k] else v, for k = 0  (m:5)
+
+      Rig is structurally sound: 5 equations in 5 blocks.
 
       """
 }

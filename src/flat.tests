@@ -41,7 +41,7 @@ test mentioned_by {
   "if sum(1 for j in 1:2) == 2 then a else b"          => "a b"
   "if m == 2 then a else sum(der(a) for j in 1:pi)"    => "a"
   "if 0 < m < 3 then a else b"                         => "a b"
-  "if on then a else b"                                => "a b"
+  "if on then a else b"                                => "a"
   "if pi > 3 then a else b"                            => "a b"
   "m == 2 or a > 0"                                    => "a"
   "if m == 2 then m == 2 or a > 0 else b"              => "a"

@@ -25,6 +25,7 @@ test variables {
   `Cell c[2]; unknown z;`                        => "z c[1].soc c[1].p.i c[1].p.v c[2].soc c[2].p.i c[2].p.v"
   `unknown x[if 1 < 2 then 1 else 2];`           => "x[1]"
   `Row r(twice = if m then 1 / 0 else 1); parameter m = 0;` => "r.x[1]"
+  `unknown x[if 1 < 2.5 then 1 else 2];`         => "x[1]"
   `Row r;`                                       => "r.x[1] r.x[2]"
   `Row r(n = m); parameter m = mod(-4, 3);`      => "r.x[1] r.x[2] r.x[3] r.x[4]"
   `Row r[2](twice = n); parameter n = 3 - 8 / 2 ^ 2;` => "r[1].x[1] r[2].x[1]"
@@ -35,11 +36,11 @@ fn mistake_in(body: Str) -> Text {
 }
 
 test mistake_in {
-  `unknown x[if 1 < 2.5 then 1 else 2];` => "2:11 this can't be worked out as a whole number"
-  `unknown x[1 < 2];`                    => "2:11 this can't be worked out as a whole number"
-  `unknown x[2 ^ 20, 2 ^ 20];`           => "2:9 this makes the model too large, with over 5,000,000 variables, connectors and components"
-  `unknown x[-1];`                       => "2:11 an array can't have -1 elements"
-  `unknown x[n]; parameter n;`           => "2:11 this can't be worked out as a whole number"
-  `unknown x[3 / 2];`                    => "2:11 this can't be worked out as a whole number"
-  `Row r(n = 1.5);`                      => "4:55 this can't be worked out as a whole number, in r"
+  `unknown x[if 1 < pi then 1 else 2];` => "2:11 this can't be worked out as a whole number"
+  `unknown x[1 < 2];`                   => "2:11 this can't be worked out as a whole number"
+  `unknown x[2 ^ 20, 2 ^ 20];`          => "2:9 this makes the model too large, with over 5,000,000 variables, connectors and components"
+  `unknown x[-1];`                      => "2:11 an array can't have -1 elements"
+  `unknown x[n]; parameter n;`          => "2:11 this can't be worked out as a whole number"
+  `unknown x[3 / 2];`                   => "2:11 this can't be worked out as a whole number"
+  `Row r(n = 1.5);`                     => "4:55 this can't be worked out as a whole number, in r"
 }
