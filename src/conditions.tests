@@ -1,5 +1,6 @@
 // Draws equations that are full of conditions, and rewrites each without an `if`, by the rules in
 // README.md. The checker has to say the same of both.
+import big { Integer }
 import random { Rng }
 import ./checker { File }
 import ./flat
@@ -13,6 +14,10 @@ table Kind   | pattern: Str                 | level: Int | operand_level: Int {
   counter    | "k"                          | 6          | 0
   switch     | "m"                          | 6          | 0
   decimal    | "1.0"                        | 6          | 0
+  tenth      | "0.1"                        | 6          | 0
+  half       | "5e-1"                       | 6          | 0
+  ratio      | "r"                          | 6          | 0
+  held       | ""                           | 6          | 0
   unset      | "free"                       | 6          | 0
   time       | "time"                       | 6          | 0
   setting    | "c[#].n"                     | 6          | 0
@@ -21,6 +26,14 @@ table Kind   | pattern: Str                 | level: Int | operand_level: Int {
   sum        | "sum(x[j] * # for j in 1:#)" | 6          | 6
   plus       | "# + #"                      | 5          | 6
   minus      | "# - #"                      | 5          | 6
+  times      | "# * #"                      | 5          | 6
+  over       | "# / #"                      | 5          | 6
+  power      | "# ^ #"                      | 5          | 6
+  negative   | "-#"                         | 5          | 6
+  least      | "min(#, #)"                  | 6          | 0
+  most       | "max(#, #)"                  | 6          | 0
+  magnitude  | "abs(#)"                     | 6          | 0
+  quotient   | "div(#, #)"                  | 6          | 0
   less       | "# < #"                      | 4          | 5
   at_most    | "# <= #"                     | 4          | 5
   greater    | "# > #"                      | 4          | 5
@@ -35,13 +48,21 @@ table Kind   | pattern: Str                 | level: Int | operand_level: Int {
   call       | "all_of(#, #, #)"            | 6          | 0
 }
 
-data Node { kind: Kind, operands: List<Node> = [] }
+// A `held` node is a parameter called `name`, whose value is its operand.
+data Node { kind: Kind, operands: List<Node> = [], name: Text = "" }
+
+fn Node.declarations(self) -> Text {
+  inner = @operands.map(operand => operand.declarations()).join("")
+  if @kind == :held { "{inner}parameter {@name} = {@operands[0].text()}; " } else { inner }
+}
 
 fn Node.sum_count(self) -> Int {
   @operands.sum(operand => operand.sum_count()) + if @kind == :sum { 1 } else { 0 }
 }
 
 fn Node.text(self) -> Text {
+  if @kind == :held { return @name }
+
   // A sum can't have the same counter as one inside it.
   pattern = @kind.pattern.replace("j", "j{@sum_count()}")
   var text = ""
@@ -55,18 +76,31 @@ fn Node.text(self) -> Text {
   text
 }
 
-// An index can't name a variable or `time`, even where that's passed over.
-table Role  | leaves: [Kind]                  | kinds: [Kind] {
-  index     | [:one, :counter, :switch]       | [:one, :one, :counter, :counter, :counter, :switch, :plus, :minus, :setting, :choice]
-  number    | [:zero, :one, :counter, :switch, :decimal, :unset, :time] | [:zero, :one, :counter, :counter, :switch, :setting, :value, :value, :plus, :choice, :either]
-  condition | [:zero, :one, :counter, :unset] | [:less, :at_most, :greater, :at_least, :equal, :unequal, :chain, :inverse, :inverse, :both, :both, :both, :either, :either, :either, :choice, :minus, :value]
-  term      | [:one]                          | [:value, :value, :derivative, :sum, :plus, :choice, :choice, :choice, :both]
+table Role  | leaves: [Kind]                       | kinds: [Kind] {
+  index     | [:one, :counter, :switch]            | [:one, :one, :counter, :counter, :counter, :switch, :plus, :minus, :setting, :choice]
+  exponent  | [:zero, :counter, :switch, :decimal] | [:counter, :switch, :negative]
+  number    | [:zero, :one, :counter, :switch, :decimal, :unset, :time] | [:zero, :one, :counter, :counter, :switch, :setting, :value, :value, :plus, :choice, :either, :held]
+  exact     | [:zero, :one, :counter, :switch, :decimal, :tenth, :half, :ratio] | [:counter, :half, :ratio, :plus, :minus, :times, :over, :over, :power, :negative, :least, :most, :magnitude, :quotient, :choice, :held]
+  condition | [:zero, :one, :counter, :unset]      | [:less, :at_most, :greater, :at_least, :equal, :unequal, :chain, :inverse, :inverse, :both, :both, :both, :either, :either, :either, :choice, :minus, :value, :held]
+  term      | [:one]                               | [:value, :value, :derivative, :sum, :plus, :choice, :choice, :choice, :both]
 }
 
-fn draw(edit rng: Rng, role: Role, depth: Int, is_in_index: Bool = false) -> Node {
+// What can't be named in each place, even where it's passed over.
+table Context | barred: [Kind] {
+  equation    | []
+  index       | [:value, :time]
+  declaration | [:value, :time, :counter, :setting]
+}
+
+fn draw(edit rng: Rng, role: Role, depth: Int, context: Context = :equation) -> Node {
   kinds = if depth == 0 { role.leaves } else { role.kinds }
-  kind = rng.choice(kinds.filter(each => not is_in_index or each is not :value | :time))
+  kind = rng.choice(kinds.filter(each => not context.barred.has(each)))
     else panic("there's something to choose")
+  operand_role: Role = match role {
+    :index | :exponent | :exact => role
+    else => if rng.chance(0.5) { :number } else { :exact }
+  }
+
   roles: List<Role> = match kind {
     :setting | :value | :derivative => [:index]
     :sum => [:term, :index]
@@ -74,27 +108,87 @@ fn draw(edit rng: Rng, role: Role, depth: Int, is_in_index: Bool = false) -> Nod
     :inverse => [:condition]
     :both | :either => [:condition, :condition]
     :plus => [role, role]
-    else => List.filled(kind.pattern.count("#"), if role == :index { role } else { :number })
+    :power => [role, :exponent]
+    :held => [if rng.chance(0.5) { :condition } else { :exact }]
+    else => List.filled(kind.pattern.count("#"), operand_role)
   }
 
   operands = roles.map(inner => {
     inner_depth = if inner == :index and rng.chance(0.6) { 0 } else { depth - 1 }
-    draw(edit rng, inner, inner_depth, is_in_index or inner == :index)
+    inner_context: Context = if kind == :held {
+      :declaration
+    } else if inner == :index {
+      :index
+    } else {
+      context
+    }
+
+    draw(edit rng, inner, inner_depth, inner_context)
   })
 
-  Node { kind, operands }
+  Node { kind, operands, name: if kind == :held { "p{rng.below(1 << 50)}" } else { "" } }
 }
 
-fn Node.whole(self, k: Int) -> Int? {
-  match (@kind, @operands.map(operand => operand.whole(k))) {
-    (:zero, _) => 0
-    (:one, _) => 1
-    (:counter, _) => k
-    (:switch, _) => 2
-    (:setting, [some(1..=2)]) => 3
-    (:plus, [some(a), some(b)]) => a + b
-    (:minus, [some(a), some(b)]) => a - b
+// An exact number. Its `bottom` is positive.
+data Value { top: Integer, bottom: Integer, is_whole: Bool }
+
+fn whole(number: Int) -> Value { Value { ..fraction(number, 1), is_whole: true } }
+
+fn fraction(top: Int, bottom: Int) -> Value {
+  Value { top: Integer.from_int(top), bottom: Integer.from_int(bottom), is_whole: false }
+}
+
+fn floor_of(top: Integer, bottom: Integer) -> Integer? { top.div_rem_floor(bottom)?.quotient }
+
+// This is none for a division by zero, or a number that's too large to hold.
+fn value_of(top: Integer, bottom: Integer, are_operands_whole: Bool) -> Value? {
+  common = top.magnitude.gcd(bottom.magnitude).to_integer().mul_int(bottom.sign())
+  low_top = try floor_of(top, common)?.to_int()
+  low_bottom = try floor_of(bottom, common)?.to_int()
+  Value { ..fraction(low_top, low_bottom), is_whole: are_operands_whole and low_bottom == 1 }
+}
+
+fn Value.versus(self, other: Value) -> Int {
+  @top.mul(other.bottom).compare(other.top.mul(@bottom))
+}
+
+fn combine(a: Value, kind: Kind, b: Value) -> Value? {
+  are_whole = a.is_whole and b.is_whole
+  (left, right, bottom) = (a.top.mul(b.bottom), b.top.mul(a.bottom), a.bottom.mul(b.bottom))
+  match kind {
+    :plus => value_of(left.add(right), bottom, are_whole)
+    :minus => value_of(left.sub(right), bottom, are_whole)
+    :times => value_of(a.top.mul(b.top), bottom, are_whole)
+    :over => value_of(left, right, are_whole)
+    :least => value_of(if a.versus(b) < 0 { left } else { right }, bottom, are_whole)
+    :most => value_of(if a.versus(b) > 0 { left } else { right }, bottom, are_whole)
+    :quotient if are_whole => whole(try floor_of(a.top, b.top)?.to_int())
+    :power if b.is_whole => {
+      count = (try b.top.to_int()).abs()
+      (up, down) = (a.top.pow(count), a.bottom.pow(count))
+      if b.top.negative { value_of(down, up, false) } else { value_of(up, down, are_whole) }
+    }
+    else => none
+  }
+}
+
+fn Node.value(self, k: Int) -> Value? {
+  match (@kind, @operands.map(operand => operand.value(k))) {
+    (:zero, _) => whole(0)
+    (:one, _) => whole(1)
+    (:counter, _) => whole(k)
+    (:switch, _) => whole(2)
+    (:decimal, _) => fraction(1, 1)
+    (:tenth, _) => fraction(1, 10)
+    (:half, _) => fraction(1, 2)
+    (:ratio, _) => fraction(3, 2)
+    (:setting, [some(index)]) if index == whole(1) or index == whole(2) => whole(3)
+    (:held, [some(a)]) => a
+    (:held, _) => whole(if try @operands[0].truth(k) { 1 } else { 0 })
+    (:negative, [some(a)]) => combine(whole(0), :minus, a)
+    (:magnitude, [some(a)]) => value_of(a.top.abs(), a.bottom, a.is_whole)
     (:choice, [_, a, b]) => if try @operands[0].truth(k) { a } else { b }
+    (_, [some(a), some(b)]) => combine(a, @kind, b)
     else => none
   }
 }
@@ -110,20 +204,21 @@ fn Node.truth(self, k: Int) -> Bool? {
     else => {}
   }
 
-  match (@kind, @operands.map(operand => operand.whole(k))) {
-    (:less, [some(a), some(b)]) => a < b
-    (:at_most, [some(a), some(b)]) => a <= b
-    (:greater, [some(a), some(b)]) => a > b
-    (:at_least, [some(a), some(b)]) => a >= b
-    (:equal, [some(a), some(b)]) => a == b
-    (:unequal, [some(a), some(b)]) => a != b
-    else => (try @whole(k)) != 0
+  match (@kind, @operands.map(operand => operand.value(k))) {
+    (:less, [some(a), some(b)]) => a.versus(b) < 0
+    (:at_most, [some(a), some(b)]) => a.versus(b) <= 0
+    (:greater, [some(a), some(b)]) => a.versus(b) > 0
+    (:at_least, [some(a), some(b)]) => a.versus(b) >= 0
+    (:equal, [some(a), some(b)]) => a.versus(b) == 0
+    (:unequal, [some(a), some(b)]) => a.versus(b) != 0
+    else => not (try @value(k)).top.is_zero()
   }
 }
 
 // A settled `if` becomes its chosen branch, and any other a call that mentions all three of its
 // operands. A settled `and` or `or` in a condition becomes a number.
 fn Node.without_ifs(self, k: Int, is_in_condition: Bool = false) -> Node {
+  if @kind == :held { return self }
   if @kind == :choice {
     if @operands[0].truth(k) is some(is_met) {
       return @operands[if is_met { 1 } else { 2 }].without_ifs(k, is_in_condition)
@@ -145,7 +240,7 @@ fn findings(statements: Str) -> List<Text>? {
   text = """
     function all_of(a, b, c);
     model Part \{ parameter n = 1; }
-    model M \{ parameter m = 2, free; Part c[2](n = 3); unknown x[3]; {statements} }
+    model M \{ parameter m = 2, r = 1.50, free; Part c[2](n = 3); unknown x[3]; {statements} }
     """
   library = Library.new(parser.parse(0, text))
   model = flat.flatten(library, none) catch _ { return none }
@@ -161,10 +256,11 @@ fn draw_term(seed: Int) -> Node {
   draw(edit rng, :term, rng.between(3, 5))
 }
 
-fn as_written(term: Node) -> Text { "for k in 1:3 \{ 0 = {term.text()}; }" }
+fn as_written(term: Node) -> Text { "{term.declarations()}for k in 1:3 \{ 0 = {term.text()}; }" }
 
 fn rewritten(term: Node) -> Text {
-  [1, 2, 3].map(k => "for k in {k}:{k} \{ 0 = {term.without_ifs(k).text()}; }").join(" ")
+  turns = [1, 2, 3].map(k => "for k in {k}:{k} \{ 0 = {term.without_ifs(k).text()}; }")
+  term.declarations() + turns.join(" ")
 }
 
 test "a model is judged as if each settled `if` were its chosen branch" (seed: Int) {
@@ -175,7 +271,28 @@ test "a model is judged as if each settled `if` were its chosen branch" (seed: I
   }
 }
 
-// If they didn't, the test above could pass and show little.
+// What the first of these statements' equations mentions when `k` is 3, unless they're refused.
+fn first_row(node: Node, statements: Str) -> Text? {
+  findings("{node.declarations()}for k in 3:3 \{ {statements} }")?.first()
+}
+
+// A wrong value seldom changes a drawn comparison, so this compares each with the right one.
+test "a number has its exact value, and is whole just if it should be" (seed: Int) {
+  var rng = random.new(seed)
+  for _ in 0..20 {
+    node = draw(edit rng, :exact, rng.between(1, 4))
+    value = node.value(3)
+    right = if value is some(known) { "{known.top} / {known.bottom}" } else { "0" }
+    choice = "0 = if ({node.text()}) == {right} then x[1] else x[2];"
+    chosen = if value is none { "0 = x[1] + x[2];" } else { "0 = x[1];" }
+    expect (choice, first_row(node, choice)) == (choice, first_row(node, chosen))
+
+    range = "for j in 0:0 * ({node.text()}) \{ 0 = 0; }"
+    expect (range, first_row(node, range) is not none) == (range, value?.is_whole == true)
+  }
+}
+
+// If they didn't, the tests above could pass and show little.
 test "drawn terms are accepted and refused, with settled and unsettled conditions" {
   terms = List.filled_by(200, draw_term).filter(term => term.text().contains("if "))
   accepted = terms.map(rewritten).filter(text => findings(text) is not none)
