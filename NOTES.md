@@ -11,7 +11,7 @@ None.
 5. No block depends on an unknown that's solved in a later block, and every equation is in exactly one block.
 6. Equations share a block only if they must be solved together.
 7. Joining connectors gives each junction just the equations that it needs, however I spell the connections.
-8. A model that's accepted gets the same verdict, parts and blocks as it would with each settled `if` replaced by its chosen branch.
+8. A model that's accepted gets the same verdict, parts and blocks as it would with each settled `if` replaced by its chosen branch. An `if` on exact numbers is settled.
 9. Whether a model is too large never depends on the order of its source.
 10. With `--reduce`, no equation is differentiated more often than it has to be, and rules 1 to 6 hold for what's reported.
 11. A model that's sound without `--reduce` gets exactly the same report with it.
@@ -24,8 +24,8 @@ None.
 - An unknown in a condition that isn't settled counts as mentioned, so `y = 1; y = if x > 0 then 1 else 0;` passes, solved for `x`.
 - A settled `and` or `or` is passed over wherever it stands between an `if` and its `then`, even inside a comparison. Elsewhere it isn't, so `z = 1 or x > 0` mentions `x`. Nothing else is simplified, so `0 * x` mentions `x` too.
 - An index or a declaration can't name a variable, even in a branch that's passed over, so `x[if 1 then 2 else y]` is a mistake. Names, what they may be used for and how many indexes they take are checked in every model, before any parameter has a value.
-- A parameter can't hold a comparison, which isn't a whole number. `parameter on = m == 1` isn't a mistake, but it leaves `if on` unsettled.
-- A `sum` is never a whole number, so a comparison with one isn't settled.
+- A condition is 1 or 0 only as all of a parameter's value or setting, or as the chosen branch of one. So `x[m == 1]` is a mistake, and `parameter n = (m == 1) + 1` has no value.
+- A `sum` is never an exact number, so a comparison with one isn't settled.
 - A missing ground isn't noticed, and nor is an equation that's repeated in place of a missing one.
 - `der` takes one variable. For a second derivative, declare another unknown for the first.
 - The checked model's own inputs count as known, and its own connectors as open on the outside.
@@ -44,7 +44,8 @@ None.
 - If a model has two written equations with the same label and text, at the same turn of their loops, they're listed in the order of the source. So swapping them can change which line of their block gets a count with `--fold`.
 - Only one mistake is reported, which needn't be the earliest in the source. Names are checked in every model, but sizes and indexes only in the one that's expanded.
 - A declaration can use only its own model's parameters. A parameter is a single number, a setting applies to every element of an array, and a connector holds no arrays.
-- `3.0` and `7 / 2` aren't whole numbers. `div` rounds down, and `mod` has its divisor's sign. A range whose end is below its start is empty.
+- A number is whole only if whole numbers led to it at every step, so `7 / 2 * 2` and `max(3, 0.5)` aren't. A power's exponent has to be whole, and can be negative, so `2 ^ -1` is exact and `2 ^ 2.0` isn't.
+- `div` rounds down, and `mod` has its divisor's sign. A range whose end is below its start is empty.
 - Connecting a connector to itself is a mistake, and so is a model that contains itself. Repeating a connection or a label isn't.
 - A line ends with LF, CR LF or CR, and nothing else ends a `//` comment.
 - Names are compared after Unicode composition (NFC), and case matters.

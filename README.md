@@ -146,7 +146,7 @@ differentiating a dozen times or more. One heated plate of 250,000 equations tak
 - Where `der(x)` appears, `x` is a *state*. It counts as known, and `der(x)` is the unknown.
 - Unknowns, inputs, connectors and components can be arrays, as in `T[rows, columns]`. Sizes,
   indexes and ranges are whole numbers, worked out from parameters and loop counters with
-  `+ - * / ^`, `div`, `mod`, `min`, `max` and `abs`.
+  `+ - * / ^`, `div`, `mod`, `min`, `max` and `abs`. `3.0` isn't one.
 - Equations can also use `if … then … else …`, `< <= > >= == !=`, `and`, `or`, `not`, `time`, `pi`,
   `sign`, `sqrt`, `exp`, `log`, `log10`, `atan2`, and `sin`, `cos` and `tan` with their inverse and
   hyperbolic forms. Comparisons bind tightest, then `not`, then `and`, then `or`.
@@ -158,19 +158,23 @@ differentiating a dozen times or more. One heated plate of 250,000 equations tak
 An `if` whose condition is *settled* counts as its chosen branch alone, for that component and that
 turn of each loop or sum. If the branch is a whole number, so is the `if`, and it can serve in a
 size, an index, a range or a parameter's value. These are settled:
-- a comparison of two whole numbers, and a whole number alone, which is true unless it's 0
+- a comparison of two exact numbers, and an exact number alone, which is true unless it's 0
 - `not` of something settled, and an `and` or an `or` of two settled sides
 - an `and` with a side that's settled false, and an `or` with a side that's settled true, whatever
   the other side holds
 
-**Nothing else is settled:** not a variable, `time`, a decimal, a parameter with no value, or a chain
-such as `0 < k < 3`. Write that one as `0 < k and k < 3`. An `if` that isn't settled mentions both
-of its branches, and the rest of its condition.
+An *exact* number is worked out as a fraction, with no rounding, so `0.1 + 0.2 == 0.3` is true. It
+comes from numbers, loop counters and parameters with values, by `+ - * /`, whole powers, `min`,
+`max`, `abs` and settled `if`s, and by `div` and `mod` of whole numbers. A parameter whose value is a
+settled comparison, `and`, `or` or `not`, as in `parameter on = m == 1`, is the whole number 1 or 0.
 
-**A parameter can't hold a comparison,** since that isn't a whole number. Use an `if` to make it one:
+**Nothing else is settled:** not a variable, `time`, `pi`, `sqrt(2)`, a parameter with no value, a
+division by zero, or a chain such as `0 < k < 3`. Write that one as `0 < k and k < 3`. An `if` that
+isn't settled mentions both of its branches, and the rest of its condition.
 
-    parameter on = m == 1;                    // `if on` isn't settled, and mentions both branches
-    parameter on = if m == 1 then 1 else 0;   // write this instead
+**Nor is a fraction that's too large to hold.** At each step, its numerator and denominator in lowest
+terms have to be from -2^63 to 2^63 - 1, which is about 9.2e18. So `1e-18 > 0` is settled, and
+`1e-19 > 0` isn't. A decimal of more than 38 significant digits or places may be too large as well.
 
 The branch that isn't taken is passed over, and so is any settled piece of an `if`'s condition. It
 mentions nothing, a `der` in it makes no state, and its indexes and ranges aren't checked. A misspelt
@@ -234,7 +238,8 @@ ends with an answer, and say nothing of how long it takes.
   - with `--fold`, that the report is the usual one as a plain version folds it, and that a faulty or
     a brief one doesn't change
 - On generated conditions: that a model gets the same mentions and verdict as it does with each
-  settled `if` replaced by its chosen branch.
+  settled `if` replaced by its chosen branch, and that an exact number has the value that big
+  integers give.
 - Against a plain version: that a junction gets just its equations, however it's spelled, and for
   connectors with several potentials and flows.
 - By examples: mistakes in the source, the rest of the syntax, which `connect` an equation points

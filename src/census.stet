@@ -90,8 +90,10 @@ fn Census.add_loop(
   does_vary: Bool,
   add_body: fn(edit Census, edit Scope, Int) fails Mistake,
 ) {
-  bounds =
-    (@outline.tentative_value(scope, range.first), @outline.tentative_value(scope, range.last))
+  bounds = (
+    @outline.tentative_value(scope, range.first)?.as_whole(),
+    @outline.tentative_value(scope, range.last)?.as_whole(),
+  )
   (some(first), some(last)) = bounds else {
     @bad_ranges += 1
     return

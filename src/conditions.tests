@@ -284,7 +284,8 @@ test "a number has its exact value, and is whole just if it should be" (seed: In
     value = node.value(3)
     right = if value is some(known) { "{known.top} / {known.bottom}" } else { "0" }
     choice = "0 = if ({node.text()}) == {right} then x[1] else x[2];"
-    chosen = if value is none { "0 = x[1] + x[2];" } else { "0 = x[1];" }
+    unsettled = "0 = all_of({node.without_ifs(3, true).text()}, x[1], x[2]);"
+    chosen = if value is none { unsettled } else { "0 = x[1];" }
     expect (choice, first_row(node, choice)) == (choice, first_row(node, chosen))
 
     range = "for j in 0:0 * ({node.text()}) \{ 0 = 0; }"

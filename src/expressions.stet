@@ -101,7 +101,7 @@ fn Parser.factor(edit self) -> Expr {
 fn Parser.primary(edit self) -> Expr {
   place = @peek().place
   if @peek().kind == :number {
-    value = @peek().text.to_int()
+    value = exact.parse(@peek().text)
     @at += 1
     return Expr { form: :number(value), place }
   }

@@ -1,6 +1,7 @@
 // Reads a file's tokens into its syntax.
 part expressions
 
+import ./exact
 import ./lexer { Token }
 import ./source { Mistake, Place }
 import ./syntax {

@@ -14,7 +14,7 @@ fn show(expr: Expr) -> Text {
   operands = expr.operands.map(show)
   listed = operands.join(", ")
   match expr.form {
-    :number(value) => if value is some(whole) { "{whole}" } else { "real" }
+    :number(value) => if value?.as_whole() is some(whole) { "{whole}" } else { "real" }
     :reference(reference) => show_reference(reference)
     :derivative(reference) => "{show_reference(reference)}'"
     :call(function) => "{function}({listed})"

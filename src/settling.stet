@@ -1,8 +1,8 @@
-// Works out whole numbers and conditions from parameters and loop counters, and so which branch of
+// Works out exact numbers and conditions from parameters and loop counters, and so which branch of
 // an `if` counts.
 part of tree
 
-fn Tree.value(self, scope: Scope, expr: Expr) -> Int? {
+fn Tree.value(self, scope: Scope, expr: Expr) -> Number? {
   match expr.form {
     :number(value) => value
     :reference(reference) => if @resolve(scope, reference) is :constant(value) {
@@ -11,15 +11,15 @@ fn Tree.value(self, scope: Scope, expr: Expr) -> Int? {
       none
     }
     :call(function) => {
-      var arguments = List<Int>()
+      var arguments = List<Number>()
       for operand in expr.operands { arguments.push(try @value(scope, operand)) }
-      whole.call(function, arguments)
+      exact.call(function, arguments)
     }
-    :negation => whole.apply(0, :subtract, try @value(scope, expr.operands[0]))
+    :negation => exact.apply(:whole(0), :subtract, try @value(scope, expr.operands[0]))
     :arithmetic(operators) => {
       var total = try @value(scope, expr.operands[0])
       for at, operator in operators {
-        total = try whole.apply(total, operator, try @value(scope, expr.operands[at + 1]))
+        total = try exact.apply(total, operator, try @value(scope, expr.operands[at + 1]))
       }
 
       total
@@ -30,10 +30,15 @@ fn Tree.value(self, scope: Scope, expr: Expr) -> Int? {
   }
 }
 
+// A parameter can also hold a settled condition, as 1 or 0.
+fn Tree.parameter_value(self, scope: Scope, expr: Expr) -> Number? {
+  @value(scope, expr) else :whole(if try @truth(scope, expr) { 1 } else { 0 })
+}
+
 // A mistake, such as an index that's out of range, doesn't count in what turns out to be passed
 // over. So here it only leaves the number unknown. If it does count, it's met again when the
 // expression is expanded.
-pub fn Tree.tentative_value(self, scope: Scope, expr: Expr) -> Int? {
+pub fn Tree.tentative_value(self, scope: Scope, expr: Expr) -> Number? {
   @value(scope, expr) catch source.Mistake(_) { none }
 }
 
@@ -42,13 +47,13 @@ fn Tree.truth(self, scope: Scope, expr: Expr) -> Bool? {
   match expr.form {
     :comparison([relation]) => {
       left = try @tentative_value(scope, expr.operands[0])
-      whole.compare(left, relation, try @tentative_value(scope, expr.operands[1]))
+      exact.compare(left, relation, try @tentative_value(scope, expr.operands[1]))
     }
     :inversion(count) => (try @truth(scope, expr.operands[0])) == (count % 2 == 0)
     :conjunction(_) => @joint_truth(scope, expr.operands, decisive: false)
     :disjunction(_) => @joint_truth(scope, expr.operands, decisive: true)
     :choice => @truth(scope, expr.operands[try @chosen_branch(scope, expr)])
-    else => (try @tentative_value(scope, expr)) != 0
+    else => not (try @tentative_value(scope, expr)).is_zero()
   }
 }
 

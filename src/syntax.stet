@@ -1,4 +1,5 @@
 // The source as the author wrote it, before any name is looked up.
+import ./exact { Number }
 import ./source { Place }
 
 pub data Name { text: Text, place: Place }
@@ -33,12 +34,12 @@ pub type Statement = equation(Equation) | connect(List<Reference>) | repeat(Rang
 // `text` has no comments, and a single space for each gap.
 pub data Equation { label: Text?, text: Text, left: Expr, right: Expr, place: Place }
 
-// An expression keeps just enough to tell what it mentions, and to work out whole numbers and
+// An expression keeps just enough to tell what it mentions, and to work out exact numbers and
 // conditions.
 pub data Expr { form: Form, operands: List<Expr> = [], place: Place }
 
 pub type Form =
-  | number(Int?)  // its value, if it's written as a whole number that fits
+  | number(Number?)  // its value, unless that's too large to hold
   | reference(Reference)
   | derivative(Reference)
   | call(Text)

@@ -1,13 +1,13 @@
 // Expands a model into all of its components, connectors and variables.
 part settling
 
+import ./exact { Number }
 import ./library { Library, Template }
 import ./source { Place }
 import ./syntax { Expr, Member, Range, Reference, Role, Segment }
-import ./whole
 
 // What a reference stands for. An array's elements have consecutive numbers.
-pub type Target = constant(Int?) | variable(Size) | instance(Size)
+pub type Target = constant(Number?) | variable(Size) | instance(Size)
 
 // A member of one instance. For an array, `first` is its first element.
 pub data Slot { first: Target, sizes: List<Int> = [] }
@@ -51,7 +51,7 @@ pub fn Tree.mistake(self, scope: Scope, place: Place, message: Str) -> source.Mi
 }
 
 fn Tree.whole_value(self, scope: Scope, expr: Expr) -> Int {
-  @value(scope, expr)
+  @value(scope, expr)?.as_whole()
     else fail @mistake(scope, expr.place, "this can't be worked out as a whole number")
 }
 
@@ -95,7 +95,7 @@ fn Tree.element(self, scope: Scope, slot: Slot, segment: Segment) -> Target {
 pub fn Tree.resolve(self, scope: Scope, reference: Reference) -> Target {
   // A counter can't have a member's name, and is quicker to find.
   for (name, value) in scope.counters {
-    if name == reference.segments[0].name.text { return :constant(value) }
+    if name == reference.segments[0].name.text { return :constant(:whole(value)) }
   }
 
   var target = Target.instance(scope.instance)
@@ -162,7 +162,7 @@ fn Tree.set_parameters(edit self, scope: Scope) {
   for position in template.parameter_order {
     if @instances[scope.instance].slots[position] is not none { continue }
     value = if template.members[position].content is :parameter(some(expr)) {
-      @value(scope, expr)
+      @parameter_value(scope, expr)
     } else {
       none
     }
@@ -193,7 +193,7 @@ fn Tree.add_members(edit self, library: Library, scope: Scope) {
       :instance(of, settings) => {
         var child = Instance.new(library.template(of), id, member.name.place)
         for setting in settings {
-          slot = Slot { first: :constant(@value(scope, setting.value)) }
+          slot = Slot { first: :constant(@parameter_value(scope, setting.value)) }
           child.slots[child.template.positions[setting.parameter.text]] = slot
         }
 
@@ -205,6 +205,12 @@ fn Tree.add_members(edit self, library: Library, scope: Scope) {
         @instances[id].slots[position] = Slot { first: :instance(first), sizes }
         if first < @instances.size { continue }
         for path in take names {
+          // An array's elements have the same parameters, so those are worked out only once.
+          if @instances.size == first + 1 {
+            @set_parameters(Scope { instance: first })
+            child.slots = @instances[first].slots
+          }
+
           @instances[id].children.push(@instances.size)
           @instances.push(Instance { ..child, path })
         }

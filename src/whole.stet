@@ -1,6 +1,5 @@
-// Exact arithmetic for sizes, indexes, ranges and conditions. A result is none if it isn't a whole
-// number that fits in an Int, which is only a mistake where a whole number is needed.
-import ./syntax { Operator, Relation }
+// Arithmetic on whole numbers. A result is none if it isn't a whole number that fits in an Int.
+import ./syntax { Operator }
 
 pub fn apply(left: Int, operator: Operator, right: Int) -> Int? {
   match operator {
@@ -24,17 +23,6 @@ pub fn call(function: Str, arguments: [Int]) -> Int? {
     ("div", [a, b]) => if a.checked_div(b) is none { none } else { a.floor_div(b) }
     ("mod", [a, b]) => if a.checked_div(b) is none { none } else { a.floor_mod(b) }
     else => none
-  }
-}
-
-pub fn compare(left: Int, relation: Relation, right: Int) -> Bool {
-  match relation {
-    :less => left < right
-    :at_most => left <= right
-    :greater => left > right
-    :at_least => left >= right
-    :equal => left == right
-    :unequal => left != right
   }
 }
 

@@ -1,0 +1,106 @@
+// Arithmetic with no rounding, for conditions and parameters. A result is none if it has a division
+// by zero, or a numerator or a denominator that doesn't fit in an Int.
+import ./syntax { Operator, Relation }
+import ./whole
+
+type Denominator = Int where it > 0
+
+// A number is whole only if whole numbers led to it at every step, so `3.0` and `7 / 2 * 2` are
+// fractions. Those are in their lowest terms.
+pub type Number = whole(Int) | fraction(Int, Denominator)
+
+fn Number.numerator(self) -> Int {
+  match self {
+    :whole(number) | :fraction(number, _) => number
+  }
+}
+
+fn Number.denominator(self) -> Denominator {
+  if self is :fraction(_, denominator) { denominator } else { 1 }
+}
+
+pub fn Number.as_whole(self) -> Int? {
+  if self is :whole(number) { number } else { none }
+}
+
+pub fn Number.is_zero(self) -> Bool { @numerator() == 0 }
+
+fn fraction(numerator: i128, denominator: i128) -> Number? {
+  if denominator == 0 { return none }
+  var common = numerator.abs(), rest = denominator.abs()
+  while rest != 0 { (common, rest) = (rest, common % rest) }
+  if denominator < 0 { common = -common }
+  :fraction(try Int.of(numerator / common), try Int.of(denominator / common))
+}
+
+// Reads a number token, such as `12`, `0.5` or `2e-3`.
+pub fn parse(text: Str) -> Number? {
+  if text.to_int() is some(number) { return :whole(number) }
+  lower = text.lower_ascii()
+  (mantissa, exponent) = lower.cut('e')
+  (before, after) = mantissa.cut('.')
+  digits = "{before}{after else ""}"
+  last = digits.bytes.find_last_where(digit => digit != '0') else return fraction(0, 1)
+
+  // The number is `significant` times ten to the power of `scale`.
+  significant = i128.parse(digits[..=last]) catch _ { return none }
+  scale = try (try (exponent else "0").to_int()).checked_add(before.size - last - 1)
+  var numerator = significant, denominator: i128 = 1
+  for _ in 0..scale { numerator = try numerator.checked_mul(10) }
+  for _ in scale..0 { denominator = try denominator.checked_mul(10) }
+  fraction(numerator, denominator)
+}
+
+fn power(base: Number, exponent: Int) -> Number? {
+  if exponent < 0 {
+    // One factor is kept apart, since the lowest Int can't be negated.
+    inverse = try fraction(base.denominator(), base.numerator())
+    return apply(try power(inverse, -(exponent + 1)), :multiply, inverse)
+  }
+
+  fraction(try base.numerator().checked_pow(exponent), try base.denominator().checked_pow(exponent))
+}
+
+pub fn apply(left: Number, operator: Operator, right: Number) -> Number? {
+  if (left, right) is (:whole(a), :whole(b)) and whole.apply(a, operator, b) is some(number) {
+    return :whole(number)
+  }
+
+  (a, b) = (i128(left.numerator()), i128(left.denominator()))
+  (c, d) = (i128(right.numerator()), i128(right.denominator()))
+  match operator {
+    :add => fraction(a * d + c * b, b * d)
+    :subtract => fraction(a * d - c * b, b * d)
+    :multiply => fraction(a * c, b * d)
+    :divide => fraction(a * d, b * c)
+    :power => power(left, try right.as_whole())
+  }
+}
+
+pub fn call(function: Str, arguments: [Number]) -> Number? {
+  if arguments.all(argument => argument is :whole(_)) {
+    return :whole(try whole.call(function, arguments.map(argument => argument.numerator())))
+  }
+
+  chosen = match (function, arguments) {
+    ("abs", [a]) => return fraction(i128(a.numerator()).abs(), a.denominator())
+    ("min", [a, b]) => if compare(a, :less, b) { a } else { b }
+    ("max", [a, b]) => if compare(a, :less, b) { b } else { a }
+    else => return none
+  }
+
+  :fraction(chosen.numerator(), chosen.denominator())
+}
+
+pub fn compare(left: Number, relation: Relation, right: Number) -> Bool {
+  a = i128(left.numerator()) * right.denominator()
+  b = i128(right.numerator()) * left.denominator()
+  match relation {
+    :less => a < b
+    :at_most => a <= b
+    :greater => a > b
+    :at_least => a >= b
+    :equal => a == b
+    :unequal => a != b
+  }
+}
