@@ -218,6 +218,72 @@ test "a faulty model's equations aren't folded" {
   expect folded("spare.eqs", model) == Outcome { is_sound: false, report }
 }
 
+test "an equation starts a new step if it needs one after the step that it's like" {
+  model = """
+    model Gain \{ input u; unknown y; out: y = 2 * u; }
+    model Top \{
+      Gain a, b[3];
+      unknown s;
+      feed: a.u = time;
+      mid: s = a.y + 1;
+      for k in 1:3 \{ next: b[k].u = s; }
+    }
+    """
+  report = """
+    1. a.u     from  feed: a.u = time  (gains.eqs:5)
+    2. a.y     from  a.out: y = 2 * u  (gains.eqs:1)
+    3. s       from  mid: s = a.y + 1  (gains.eqs:6)
+    4. b[1].u  from  next: b[k].u = s, for k = 1  (gains.eqs:7)  and 2 more like it
+    5. b[1].y  from  b[1].out: y = 2 * u  (gains.eqs:1)  and 2 more like it
+
+    Top is structurally sound: 9 equations in 9 blocks.
+
+    """
+  expect folded("gains.eqs", model) == Outcome { is_sound: true, report }
+}
+
+test "equations that take turns along a chain are shown turn by turn" {
+  model = """
+    model Channel \{
+      parameter n = 3;
+      unknown T[n], Q[n], coolant[n + 1], wall[n];
+      entry: coolant[1] = 298;
+      for k in 1:n \{
+        contact: wall[k] = T[k] - 1;
+        transfer: Q[k] = 4 * (wall[k] - coolant[k]);
+        pickup: 80 * (coolant[k + 1] - coolant[k]) = Q[k];
+        cooling: 900 * der(T[k]) = -Q[k];
+      }
+    }
+    """
+  report = """
+     1. wall[1]     from  contact: wall[k] = T[k] - 1, for k = 1  (channel.eqs:6)  and 2 more like it
+     2. coolant[1]  from  entry: coolant[1] = 298  (channel.eqs:4)
+     3. Q[1]        from  transfer: Q[k] = 4 * (wall[k] - coolant[k]), for k = 1  (channel.eqs:7)
+     4. der(T[1])   from  cooling: 900 * der(T[k]) = -Q[k], for k = 1  (channel.eqs:9)
+     5. coolant[2]  from  pickup: 80 * (coolant[k + 1] - coolant[k]) = Q[k], for k = 1  (channel.eqs:8)
+     6. Q[2]        from  transfer: Q[k] = 4 * (wall[k] - coolant[k]), for k = 2  (channel.eqs:7)
+     7. der(T[2])   from  cooling: 900 * der(T[k]) = -Q[k], for k = 2  (channel.eqs:9)
+     8. coolant[3]  from  pickup: 80 * (coolant[k + 1] - coolant[k]) = Q[k], for k = 2  (channel.eqs:8)
+     9. Q[3]        from  transfer: Q[k] = 4 * (wall[k] - coolant[k]), for k = 3  (channel.eqs:7)
+    10. der(T[3])   from  cooling: 900 * der(T[k]) = -Q[k], for k = 3  (channel.eqs:9)
+    11. coolant[4]  from  pickup: 80 * (coolant[k + 1] - coolant[k]) = Q[k], for k = 3  (channel.eqs:8)
+
+    Channel is structurally sound: 13 equations in 13 blocks.
+
+    """
+  expect folded("channel.eqs", model) == Outcome { is_sound: true, report }
+}
+
+const parts: Str = embed "../examples/parts.eqs"
+const pack: Str = embed "../examples/pack.eqs"
+
+test "the example pack has 26 lines, and three more for each added cell" {
+  added = each(0..4)
+  report = folded("m", parts + pack.replace("n = 3", "n = {3 + added}")).report
+  expect report.count("  from  ") == 26 + 3 * added
+}
+
 // Each line's unknown and the number of others that it counts, in a folded report on this model.
 fn counts_in(model: Str) -> Text {
   pins = `connector Pin { potential v; flow i; } model Load { Pin p; p.v = p.i; }`
@@ -238,8 +304,8 @@ test counts_in {
   `model A { unknown x, y; e: x = y; e: x = y; }`   => "x y"
   // An equation is the same one whichever branch is taken.
   `model A { unknown x[3]; for k in 1:3 { x[k] = if k == 1 then 0 else x[k - 1]; } }` => "x[1]+2"
-  // Two equations that take turns along a chain are two steps.
-  `model A { unknown x[3], y[2]; x[1] = 0; for k in 1:2 { y[k] = x[k]; x[k + 1] = y[k]; } }` => "x[1] y[1]+1 x[2]+1"
+  // Two equations that take turns along a chain don't fold.
+  `model A { unknown x[3], y[2]; x[1] = 0; for k in 1:2 { y[k] = x[k]; x[k + 1] = y[k]; } }` => "x[1] y[1] x[2] y[2] x[3]"
   // A whole block can fold into one line.
   `model A { unknown x[2]; for k in 1:2 { x[1] = k * x[2]; } }` => "x[1]+1"
   // A label doesn't make an equation a generated one.
