@@ -2,6 +2,7 @@
 import unicode
 import ./checker { File, Outcome }
 import ./drafts { FlawCount }
+import ./report { mentions_by_wording }
 import ./spelling
 
 fn folded(name: Str, text: Str, may_reduce: Bool = false) -> Outcome {
@@ -326,7 +327,7 @@ test "the columns are as wide as what's shown" {
 
 // A plain version, which folds the text of a report on a draft by the rules in README.md.
 
-data Row { unknown: Text, equation: Text, likeness: Text, others: Int = 0 }
+data Row { unknown: Text, equation: Text, likeness: Text, needs: List<Text>, others: Int = 0 }
 data Step { heading: Text? = none, rows: List<Row> = [] }
 
 // A text that's the same for two of a report's equations just if they're alike. In a draft, each
@@ -347,15 +348,21 @@ fn likeness_of(files: [File], shown: Str) -> Text {
   "{title} {model} {member} {times else ""}"
 }
 
-fn read_steps(files: [File], order: Str) -> List<Step> {
+fn read_steps(files: [File], mentions: Map<Text, List<Text>>, order: Str) -> List<Step> {
   var steps = List<Step>()
   for line in order.lines() {
     (margin, some(rest)) = line.trim_start().cut(' ') else panic("a line has no margin")
     if margin != "|" { steps.push(Step {}) }
     edit step = steps[steps.size - 1]
-    if rest.cut_text("  from  ") is (unknown, some(equation)) {
-      likeness = likeness_of(files, equation)
-      step.rows.push(Row { unknown: unknown.trim_end(), equation, likeness })
+    if rest.cut_text("  from  ") is (unknown, some(shown)) {
+      (equation, count) = shown.trim_suffix(" more like it").cut_text("  and ")
+      step.rows.push(Row {
+        unknown: unknown.trim_end(),
+        equation,
+        likeness: likeness_of(files, equation),
+        needs: mentions[spelling.without_place(equation)],
+        others: (count else "0").replace(",", "").to_int() else panic("it's a count"),
+      })
     } else {
       step.heading = rest
     }
@@ -364,21 +371,33 @@ fn read_steps(files: [File], order: Str) -> List<Step> {
   steps
 }
 
-fn fold_steps(steps: [Step]) -> List<Step> {
-  singles = steps.filter(step => step.heading is none).map(step => step.rows[0])
-  var kept = List<Step>()
-  for step in steps {
-    pool = if step.heading is none { singles } else { step.rows }
-    var rows = List<Row>()
-    for row in step.rows {
-      alike = pool.filter(other => other.likeness == row.likeness)
-      if alike[0] == row { rows.push(Row { ..row, others: alike.size - 1 }) }
+fn merge_steps(blocks: [Step]) -> List<Step> {
+  var steps = List<Step>()
+  for block in blocks {
+    first = block.rows[0]
+    latest = steps.find_last_where(
+      step => step.heading is none and step.rows[0].likeness == first.likeness
+    )
+    if block.heading is none
+        and latest is some(at)
+        and not steps[at + 1..].any(step => step.rows.any(row => first.needs.has(row.unknown))) {
+      steps[at].rows.push(first)
+    } else {
+      steps.push(block)
     }
-
-    if not rows.is_empty() { kept.push(Step { ..step, rows }) }
   }
 
-  kept
+  steps
+}
+
+fn fold_step(step: Step) -> Step {
+  var rows = List<Row>()
+  for row in step.rows {
+    alike = step.rows.filter(other => other.likeness == row.likeness)
+    if alike[0] == row { rows.push(Row { ..row, others: alike.size - 1 }) }
+  }
+
+  Step { ..step, rows }
 }
 
 fn write_steps(steps: [Step]) -> Text {
@@ -398,19 +417,56 @@ fn write_steps(steps: [Step]) -> Text {
   text
 }
 
+fn der_chance(is_tied: Bool) -> F64 {
+  if is_tied { drafts.high_der_chance } else { 0.01 }
+}
+
 fn draft(seed: Int, flaw_count: FlawCount, is_tied: Bool) -> List<File> {
-  der_chance = if is_tied { drafts.high_der_chance } else { 0.01 }
-  spelling.files(drafts.draw(seed, flaw_count, der_chance), seed)
+  spelling.files(drafts.draw(seed, flaw_count, der_chance(is_tied)), seed)
+}
+
+// A sound draft's steps, without `--fold` and with it. `rest` is what follows the usual steps.
+data Orders { usual: List<Step>, folded: List<Step>, rest: Text, folded_report: Text }
+
+fn orders_of(seed: Int, is_tied: Bool) -> Orders? {
+  files = draft(seed, 0, is_tied)
+  usual = checker.check(files, "Pack", may_reduce: is_tied)
+  if not usual.is_sound { return none }
+  short = checker.check(files, "Pack", may_reduce: is_tied, is_folded: true)
+  expect short.is_sound
+  mentions = mentions_by_wording(drafts.draw(seed, 0, der_chance(is_tied)), is_tied)
+  (order, some(rest)) = usual.report.cut_text("\n\n") else panic("a blank line follows the blocks")
+  Orders {
+    usual: read_steps(files, mentions, order),
+    folded: read_steps(files, mentions, short.report.cut_text("\n\n").0),
+    rest,
+    folded_report: short.report,
+  }
 }
 
 test "a folded report is the usual one, with its solving order folded" (seed: Int, is_tied: Bool) {
-  files = draft(seed, 0, is_tied)
-  usual = checker.check(files, "Pack", may_reduce: is_tied)
-  if not usual.is_sound { return }
-  (order, some(rest)) = usual.report.cut_text("\n\n") else panic("a blank line follows the blocks")
-  report = "{write_steps(fold_steps(read_steps(files, order)))}\n{rest}"
-  expect checker.check(files, "Pack", may_reduce: is_tied, is_folded: true)
-    == Outcome { is_sound: true, report }
+  orders = orders_of(seed, is_tied) else return
+  expect orders.folded_report
+    == "{write_steps(merge_steps(orders.usual).map(fold_step))}\n{orders.rest}"
+}
+
+test "a folded order can be solved from top to bottom" (seed: Int, is_tied: Bool) {
+  orders = orders_of(seed, is_tied) else return
+  var blocks = copy orders.usual, solved = Set<Text>()
+  for step in orders.folded {
+    // A step stands for its own block, or for the next few of the lone ones that are like it.
+    first = step.rows[0]
+    for _ in 0..if step.heading is none { 1 + first.others } else { 1 } {
+      at = blocks.find_where(
+        block => block.heading == step.heading and block.rows[0].likeness == first.likeness
+      ) else panic("the step counts too many")
+      block = blocks.remove(at)
+      solved.extend(block.rows.map(row => row.unknown))
+      for row in block.rows { expect row.needs.all(unknown => solved.has(unknown)) }
+    }
+  }
+
+  expect blocks.is_empty()
 }
 
 test "a faulty or a brief report is the same with --fold" (

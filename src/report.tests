@@ -379,6 +379,17 @@ fn Case.check_reduction(self, report: Str) {
   case.check_solution("{paragraphs[0]}\n\n{verdict}\n", solution)
 }
 
+// The unknowns that each equation of a sound report mentions, by the equation's wording.
+pub fn mentions_by_wording(models: [drafts.Model], may_reduce: Bool) -> Map<Text, List<Text>> {
+  var case = Case.new(models, 0)
+  if may_reduce {
+    merged = case.merged()
+    case = merged.differentiated(pantelides.times(merged.signature()))
+  }
+
+  Map.of_pairs(List.filled_by(case.wordings.size, row => (case.wordings[row], case.mentions[row])))
+}
+
 fn check_reduced_report(seed: Int, flaw_count: FlawCount) {
   case = Case.new(drafts.draw(seed, flaw_count, drafts.high_der_chance), seed).merged()
   outcome = checker.check(case.files, "Pack", may_reduce: true)
