@@ -18,6 +18,7 @@ None.
 12. Reordering my source never changes the ties, or how often an equation is differentiated.
 13. With `--fold`, every equation of a solving order is shown or counted exactly once, on a line whose equation is alike.
 14. `--fold` changes only how a solving order is shown. The blocks, the ties, the verdict and the exit code stay the same, and so does a faulty or a brief report.
+15. A folded order works from top to bottom: no equation of it, shown or counted, needs an unknown from a later step.
 
 ## Other rules that a user would notice
 - Models are written in the program's own language. Its connections follow Modelica's rules, but it doesn't read Modelica files.
@@ -39,7 +40,7 @@ None.
 - An order is written like an index, with no commas, as in `der(x, 1000)`. A count has them, as in `differentiated 1,000 times`.
 - The limits count a model before it's differentiated.
 - Within a block, the pairing that's shown is one of several, and means nothing more.
-- A folded step isn't a block, and rule 5 is about blocks. A line that's shown never depends on a later step, but one that's only counted can, as when two equations take turns along a chain.
+- The blocks that a folded step counts can need each other, as `x[k] = x[k - 1]` does. They're solved in the order in which they're listed without `--fold`.
 - For `--fold`, two kinds of connector are different even if they have the same members. An `unconnected` equation is made in the model that leaves the connector open, which for the checked model's own connectors is that model.
 - If a model has two written equations with the same label and text, at the same turn of their loops, they're listed in the order of the source. So swapping them can change which line of their block gets a count with `--fold`.
 - Only one mistake is reported, which needn't be the earliest in the source. Names are checked in every model, but sizes and indexes only in the one that's expanded.

@@ -59,14 +59,16 @@ Two equations are *alike* if they're differentiated equally often, or not at all
 - both are `connection` equations, or both `unconnected`, made in any use of the same model, for the
   same potential or flow of the same kind of connector.
 
-Blocks of one equation that are alike become one step, where the first of them stood. A block of
-several equations stays a step of its own, and its alike lines become one in the same way.
+**A folded order works from top to bottom:** no equation, shown or counted, needs an unknown from a
+later step. The blocks are taken in turn. A block of one equation joins the latest step that's made
+of alike blocks of one equation, if it needs nothing from a step after that one. Otherwise it starts
+a new step. A block of several equations stays a step of its own, and its alike lines become one.
 
-**A folded order is for reading, and not for solving step by step.** An equation that's only counted
-can need an unknown from a later step, as the coolant does on its way along examples/pack.eqs's plate.
+So equations that take turns along a chain are shown turn by turn. The coolant in examples/pack.eqs
+passes one cell after another, which adds three lines for each cell.
 
 `--fold` works with the other options. It changes nothing in the ties, the last line, a faulty or a
-brief report, or the exit code. A pack of a million equations takes about 1 s.
+brief report, or the exit code. A pack of a million equations takes about 2 s.
 
 ## Reducing the index
 A correct model can tie its states together, as cells that share a heat port do. It's then of *high
@@ -216,9 +218,8 @@ ends with an answer, and say nothing of how long it takes.
   - Its ties are the connected pieces of the differentiated equations. Their states, their order and
     their counts of free initial values are only tested.
 - With `--fold`, each line of a solving order is shown or counted exactly once. A line that's shown is
-  the first of the alike lines in its block, or among the blocks of one equation, and counts just the
-  rest of those. Listing the lines, finding which are alike, and the order and numbering of the steps
-  are only tested.
+  the first of the alike lines in its step, and counts just the rest of those. Listing the lines,
+  finding which are alike, and the steps themselves are only tested.
 - A count of a model's size is refused just when it goes over its limit. The counting itself, and
   that the limits are the numbers given above, are only tested.
 
@@ -235,8 +236,8 @@ ends with an answer, and say nothing of how long it takes.
   - with `--reduce`, that the report shows the parts, or the orders, differentiations, blocks and
     ties, that a plain version finds, that reordering the source changes only its places, and that
     a model that's already sound gets the same report
-  - with `--fold`, that the report is the usual one as a plain version folds it, and that a faulty or
-    a brief one doesn't change
+  - with `--fold`, that the report is the usual one as a plain version folds it, that it can be solved
+    from top to bottom, and that a faulty or a brief one doesn't change
 - On generated conditions: that a model gets the same mentions and verdict as it does with each
   settled `if` replaced by its chosen branch, and that an exact number has the value that big
   integers give.

@@ -314,7 +314,7 @@ test counts_in {
   // The model's own connector is left open in the same model as its component's.
   `model A { Pin p; Load a; p.v = 0; }`             => "p.v a.p.i+1 a.p.v"
   // These are left open in two models, one of which is used twice.
-  `model A { Load a; B b[2]; } model B { Load c; }` => "a.p.i a.p.v+2 b[1].c.p.i+1"
+  `model A { Load a; B b[2]; } model B { Load c; }` => "a.p.i a.p.v b[1].c.p.i+1 b[1].c.p.v+1"
   // Two kinds of connector have the same members.
   `model A { Pin p; Peg q; p.v = 0; q.v = 0; } connector Peg { potential v; flow i; }` => "p.v q.v p.i q.i"
 }

@@ -8,6 +8,7 @@ import ./listing { Line }
 import ./parts { Part }
 import ./reduction { Reduction, Verdict }
 import ./source { Place }
+import ./steps
 import ./suspects { Suspect }
 import ./ties { Tie }
 import ./tree
@@ -78,13 +79,13 @@ fn Report.equation_text(self, number: Size) -> Text {
 fn Report.shown_lines(self, solution: Solution) -> List<Line> {
   lines = listing.lines(solution)
   if not @is_folded { return lines }
-  class_of = if @basis is :reduced(reduction) {
-    likeness.classes(@model, reduction.times)
+  (system, class_of) = if @basis is :reduced(reduction) {
+    (@model.signature().differentiated(reduction.times), likeness.classes(@model, reduction.times))
   } else {
-    likeness.classes(@model, List.filled(@model.equations.size, 0))
+    (@model.incidence(), likeness.classes(@model, List.filled(@model.equations.size, 0)))
   }
 
-  listing.fold(lines, solution.blocks, class_of)
+  listing.fold(lines, steps.assign(system, solution, class_of), class_of)
 }
 
 table others_text(count: Size) -> Text {
