@@ -217,9 +217,12 @@ ends with an answer, and say nothing of how long it takes.
   - Its pairs and blocks follow the rules above, for the differentiated system.
   - Its ties are the connected pieces of the differentiated equations. Their states, their order and
     their counts of free initial values are only tested.
-- With `--fold`, each line of a solving order is shown or counted exactly once. A line that's shown is
-  the first of the alike lines in its step, and counts just the rest of those. Listing the lines,
-  finding which are alike, and the steps themselves are only tested.
+- With `--fold`:
+  - No equation needs an unknown from a later step, and only alike blocks of one equation share a
+    step. That a block joins a step whenever it can is only tested.
+  - Each line of a solving order is shown or counted exactly once. A line that's shown is the first
+    of the alike lines in its step, and counts just the rest of those.
+  - Listing the lines, finding which are alike, and printing the steps in order are only tested.
 - A count of a model's size is refused just when it goes over its limit. The counting itself, and
   that the limits are the numbers given above, are only tested.
 
@@ -255,6 +258,6 @@ ends with an answer, and say nothing of how long it takes.
   `--fold`. Other models can take much longer to reduce.
 
 src/checker.stet shows the stages in order. src/diagnosis.stet, src/reduction.stet,
-src/guarantees.stet, src/flat.stet and src/listing.stet state the main claims, in terms that
-src/blocks.stet, src/pieces.stet, src/spares.stet and src/plans.stet define. NOTES.md has the finer
-rules.
+src/guarantees.stet, src/flat.stet, src/steps.stet and src/listing.stet state the main claims, in
+terms that src/blocks.stet, src/pieces.stet, src/spares.stet and src/plans.stet define. NOTES.md has
+the finer rules.

@@ -24,13 +24,13 @@ pub fn lines(solution: Solution) -> List<Line> {
 data Group { step: Size, class: Size }
 
 fn group_of(line: Line, step_of: [Size], class_of: [Size]) -> Group {
-  Group { step: step_of[line.block], class: class_of[line.equation] }
+  Group { step: step_of[line.equation], class: class_of[line.equation] }
 }
 
 // Whether two lines are alike, and in the same step.
 spec fn belong_together(one: Line, other: Line, step_of: [Size], class_of: [Size]) -> Bool {
   class_of.get(one.equation) == class_of.get(other.equation)
-    and step_of.get(one.block) == step_of.get(other.block)
+    and step_of.get(one.equation) == step_of.get(other.equation)
 }
 
 // Whether `shown` is the line at this position, and no earlier one belongs with it.
@@ -41,7 +41,7 @@ spec fn is_first(shown: Line, at: Int, lines: [Line], step_of: [Size], class_of:
 }
 
 // Keeps the first line of each group, and has it count the others. Equations are alike if they have
-// the same number in `class_of`, and `step_of` has each block's step.
+// the same number in `class_of`, and `step_of` has their steps.
 pub fn fold(lines: [Line], step_of: [Size], class_of: [Size]) -> List<Line> {
   require lines.all(line => line.others == 0)
 
@@ -72,7 +72,7 @@ pub fn fold(lines: [Line], step_of: [Size], class_of: [Size]) -> List<Line> {
   for at, line in lines {
     invariant every done in lines[..at] { firsts.has(group_of(done, step_of, class_of)) }
     invariant every key, first in firsts {
-      first.block < step_of.size
+      first.equation < step_of.size
         and first.equation < class_of.size
         and key == group_of(first, step_of, class_of)
     }
