@@ -254,6 +254,7 @@ ends with an answer, and say nothing of how long it takes.
   model also has a range that can't be worked out, as REVIEWS.md shows.
 - That its time follows the model's size: on generated grids of one to three dimensions, with neither
   `--reduce` nor `--fold`.
+- That what a loop or a sum holds costs nothing while it's empty: on generated loops and sums.
 - That a million equations take under a minute: on five models with `--reduce`, and three with
   `--fold`. Other models can take much longer to reduce.
 

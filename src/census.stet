@@ -7,7 +7,7 @@
 // here would let the order of the source decide whether a model is too large.
 import ./library { Library, Template }
 import ./source { Mistake, Place }
-import ./syntax { Expr, Range, Statement }
+import ./syntax { Expr, Loop, Range, Statement }
 import ./tree { Instance, Scope, Tree }
 
 table Measure | limit: Int  | noun: Str {
@@ -38,40 +38,6 @@ fn element_count(sizes: [Int]) -> Int {
   var count = 1
   for size in sizes { count = count.saturating_mul(size) }
   count
-}
-
-fn has_sum(expr: Expr) -> Bool { expr.form is :sum(_) or expr.operands.any(has_sum) }
-
-fn reads(expr: Expr, counter: Str) -> Bool {
-  :reference(reference) = expr.form else return expr.operands.any(each => reads(each, counter))
-  reference.segments.any(segment => {
-    segment.name.text == counter or segment.indexes.any(index => reads(index, counter))
-  })
-}
-
-fn range_reads(range: Range, counter: Str) -> Bool {
-  reads(range.first, counter) or reads(range.last, counter)
-}
-
-// Whether a counter's value could change how many turns an expression's sums take.
-fn sums_vary(expr: Expr, counter: Str) -> Bool {
-  varies_here = match expr.form {
-    :sum(range) => range_reads(range, counter)
-    :choice => has_sum(expr) and reads(expr.operands[0], counter)
-    :conjunction(_) | :disjunction(_) => has_sum(expr) and reads(expr, counter)
-    else => false
-  }
-
-  varies_here or expr.operands.any(operand => sums_vary(operand, counter))
-}
-
-// Whether a counter's value could change how many turns and equations some statements come to.
-fn statements_vary(statements: [Statement], counter: Str) -> Bool {
-  statements.any(statement => match statement {
-    :equation(equation) => sums_vary(equation.left, counter) or sums_vary(equation.right, counter)
-    :connect(_) => false
-    :repeat(range, body) => range_reads(range, counter) or statements_vary(body, counter)
-  })
 }
 
 type Census {
@@ -122,9 +88,8 @@ fn Census.add_loop(
 }
 
 fn Census.add_sums(edit self, edit scope: Scope, copies: Int, expr: Expr) {
-  if expr.form is :sum(range) {
+  if expr.form is :sum(range, does_vary) {
     term = expr.operands[0]
-    does_vary = sums_vary(term, range.counter.text)
     @add_loop(edit scope, copies, range, does_vary, (edit census, edit turn, count) => {
       census.add_sums(edit turn, count, term)
     })
@@ -138,25 +103,17 @@ fn Census.add_statements(edit self, edit scope: Scope, copies: Int, statements: 
     match statement {
       :equation(equation) => {
         @equations.add(1, copies, equation.place)
+        if not equation.has_sum { continue }
         @add_sums(edit scope, copies, equation.left)
         @add_sums(edit scope, copies, equation.right)
       }
       :connect(_) => {}
-      :repeat(range, body) => {
-        does_vary = statements_vary(body, range.counter.text)
+      :repeat(Loop { range, body, does_vary, .. }) => {
         @add_loop(edit scope, copies, range, does_vary, (edit census, edit turn, count) => {
           census.add_statements(edit turn, count, body)
         })
       }
     }
-  }
-}
-
-fn joins_own_connector(statement: Statement) -> Bool {
-  match statement {
-    :equation(_) => false
-    :connect(ends) => ends.any(end => end.segments.size == 1)
-    :repeat(_, body) => body.any(joins_own_connector)
   }
 }
 
@@ -177,7 +134,7 @@ fn find_joined(
         position = instance.template.positions[own.name.text]
         joined.add((position, outline.offset(scope, instance.slot(position), own)))
       }
-      :repeat(range, body) => if joins_own_connector(statement) {
+      :repeat(Loop { range, body, joins_own_connector, .. }) => if joins_own_connector {
         outline.for_each_turn(scope, range, turn => find_joined(edit joined, outline, turn, body))
       }
     }

@@ -134,7 +134,8 @@ fn Parser.primary(edit self) -> Expr {
     @need("for")
     range = @range()
     @need(")")
-    return Expr { form: :sum(range), operands: [term], place }
+    does_vary = survey.sums_vary(term, range.counter.text)
+    return Expr { form: :sum(range, does_vary), operands: [term], place }
   }
 
   if @peek().kind != :name { fail @expected("an expression") }

@@ -6,7 +6,7 @@ import ./junctions { End }
 import ./library { Library }
 import ./names
 import ./signature { Signature }
-import ./syntax { Expr, Reference, Statement }
+import ./syntax { Expr, Loop, Reference, Statement }
 import ./tree { Scope, Tree }
 
 // A state is a variable whose derivative is mentioned somewhere. Its value is known from the last
@@ -69,7 +69,7 @@ fn add_mentions(edit equation: Equation, tree: Tree, scope: Scope, expr: Expr) {
         tree.resolve(scope, reference) else panic("`der` was checked to have a variable")
       add_mention(edit equation.derivatives, tree, id)
     }
-    :sum(range) => tree.for_each_turn(
+    :sum(range, _) => tree.for_each_turn(
       scope,
       range,
       turn => add_mentions(edit equation, tree, turn, expr.operands[0]),
@@ -119,7 +119,8 @@ fn Unrolled.add(edit self, tree: Tree, scope: Scope, statements: [Statement]) {
           @connects = junctions.group(@connects)
         }
       }
-      :repeat(range, body) => tree.for_each_turn(scope, range, turn => @add(tree, turn, body))
+      :repeat(Loop { range, body, .. }) =>
+        tree.for_each_turn(scope, range, turn => @add(tree, turn, body))
     }
   }
 }

@@ -1,7 +1,7 @@
 // Checks that every name means something that may be used where it stands. That covers the models
 // which aren't being expanded too. Later stages rely on it, and look names up without checking.
 import ./library { Library, Template }
-import ./syntax { Expr, Member, Name, Range, Reference, Segment, Statement }
+import ./syntax { Expr, Loop, Member, Name, Range, Reference, Segment, Statement }
 
 // Names that every model knows, unless it declares them itself.
 const time = "time"
@@ -103,7 +103,7 @@ fn Scope.check_expr(edit self, expr: Expr, context: Context) {
         fail expr.place.mistake("`{function}` takes {arity.with_noun("argument", "arguments")}")
       }
     }
-    :sum(range) => {
+    :sum(range, _) => {
       if context != :equation {
         fail expr.place.mistake("`sum` can't be used in a declaration, an index or a range")
       }
@@ -115,7 +115,7 @@ fn Scope.check_expr(edit self, expr: Expr, context: Context) {
   }
 
   for operand in expr.operands { @check_expr(operand, context) }
-  if expr.form is :sum(_) { _ = @counters.pop() }
+  if expr.form is :sum(_, _) { _ = @counters.pop() }
 }
 
 fn Scope.check_connect(edit self, ends: [Reference]) {
@@ -142,7 +142,7 @@ fn Scope.check_statement(edit self, statement: Statement) {
       @check_expr(equation.right, :equation)
     }
     :connect(ends) => @check_connect(ends)
-    :repeat(range, body) => {
+    :repeat(Loop { range, body, .. }) => {
       @push_range(range)
       for inner in body { @check_statement(inner) }
       _ = @counters.pop()

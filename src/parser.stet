@@ -4,6 +4,7 @@ part expressions
 import ./exact
 import ./lexer { Token }
 import ./source { Mistake, Place }
+import ./survey
 import ./syntax {
   Definition, Expr, Member, Name, Operator, Range, Reference, Relation, Segment, Statement,
 }
@@ -74,7 +75,8 @@ fn Parser.equation(edit self) -> syntax.Equation {
   right = @expression()
   text = @text_since(start)
   @need(";")
-  syntax.Equation { label, text, left, right, place }
+  has_sum = survey.has_sum(left) or survey.has_sum(right)
+  syntax.Equation { label, text, left, right, has_sum, place }
 }
 
 // Only a declaration begins with two names.
@@ -93,7 +95,7 @@ fn Parser.statement(edit self) -> Statement {
     @need("\{")
     var body = List<Statement>()
     while not @eat("}") { body.push(@statement()) }
-    return :repeat(range, body)
+    return :repeat(survey.loop_of(range, body))
   }
 
   if not @eat_call("connect") { return :equation(@equation()) }

@@ -33,7 +33,7 @@ fn show(expr: Expr) -> Text {
     :conjunction(_) => "({operands.join(" and ")})"
     :disjunction(_) => "({operands.join(" or ")})"
     :choice => "if({listed})"
-    :sum(range) => "sum({listed}; {range.counter.text}, {show(range.first)}, {show(range.last)})"
+    :sum(range, _) => "sum({listed}; {range.counter.text}, {show(range.first)}, {show(range.last)})"
   }
 }
 
@@ -102,7 +102,7 @@ test "a file's definitions are read with their members and statements" {
   expect model.members[1].content == :parameter(none)
   expect model.members[3].content is :instance(of, [_, _]) and of.text == "Channel"
 
-  [:repeat(_, [:equation(equation), :connect(ends)])] =
+  [:repeat(syntax.Loop { body: [:equation(equation), :connect(ends)], .. })] =
     model.statements else panic("expected a loop")
   expect equation.label == "heat" and equation.text == "T[k] = 300" and equation.place.line == 6
   expect ends.map(show_reference) == ["inlet", "channel[k].a", "outlet"]

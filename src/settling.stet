@@ -25,8 +25,12 @@ fn Tree.value(self, scope: Scope, expr: Expr) -> Number? {
       total
     }
     :choice => @value(scope, expr.operands[try @chosen_branch(scope, expr)])
-    :derivative(_) | :sum(_) | :comparison(_) | :inversion(_) | :conjunction(_) | :disjunction(_) =>
-      none
+    :derivative(_)
+      | :sum(_, _)
+      | :comparison(_)
+      | :inversion(_)
+      | :conjunction(_)
+      | :disjunction(_) => none
   }
 }
 

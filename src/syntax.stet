@@ -29,10 +29,17 @@ pub type Role = unknown | input | potential | flow
 // Overrides a component's parameter, as `R = 2` does in `Resistor load(R = 2)`.
 pub data Setting { parameter: Name, value: Expr }
 
-pub type Statement = equation(Equation) | connect(List<Reference>) | repeat(Range, List<Statement>)
+pub type Statement = equation(Equation) | connect(List<Reference>) | repeat(Loop)
+
+pub data Loop {
+  range: Range,
+  body: List<Statement>,
+  does_vary: Bool,  // whether the counter could change how many turns and equations the body has
+  joins_own_connector: Bool,  // whether a `connect` in the body names one of its model's own
+}
 
 // `text` has no comments, and a single space for each gap.
-pub data Equation { label: Text?, text: Text, left: Expr, right: Expr, place: Place }
+pub data Equation { label: Text?, text: Text, left: Expr, right: Expr, has_sum: Bool, place: Place }
 
 // An expression keeps just enough to tell what it mentions, and to work out exact numbers and
 // conditions.
@@ -50,7 +57,7 @@ pub type Form =
   | conjunction(is_in_condition: Bool)  // `and`, of two or more operands
   | disjunction(is_in_condition: Bool)  // `or`, likewise
   | choice  // an `if`, whose operands are its condition and its two branches
-  | sum(Range)
+  | sum(Range, does_vary: Bool)  // see `Loop`
 
 pub table Operator | symbol: Str {
   add              | "+"
