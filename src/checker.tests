@@ -195,3 +195,23 @@ test "a component can be checked alone, with its connectors open" {
   cell = check(files, "Cell")
   expect not cell.is_sound and not cell.report.contains("Look at")
 }
+
+// Whether the report on a model with this body says that its own connectors count as open.
+fn explains_connectors(body: Str) -> Bool {
+  files = [File { name: "m", bytes: "model A \{ {body} }\n{parts}".bytes }]
+  check(files, "A").report.contains("A's own connectors count as open")
+}
+
+test explains_connectors {
+  `Pin p;`               => true
+  `Pin p[2]; Resistor r; connect(p[1], r.p); connect(p[2], r.n);` => true
+  `Pin p; p.v = 0;`      => false  // It's sound.
+  `Resistor r;`          => false
+  `Pin p[0]; unknown x;` => false
+}
+
+test "the note on high index comes before the one on open connectors" {
+  text =
+    `connector Pin { potential v; flow i; } model A { Pin p; unknown y; der(p.v) = y; p.v = 1; }`
+  expect check_text(text).report.contains("Try --reduce.\n\nA's own connectors")
+}

@@ -191,3 +191,33 @@ test "--fold works with the other options" with scenarios {
     expect run_command("parts pack --fold --brief") == run_command("parts pack --brief")
   })
 }
+
+test "a faulty model is told that its own connectors count as open" with scenarios {
+  model = """
+    connector Pin \{ potential v; flow i; }
+    model Resistor \{
+      Pin p, n;
+      ohm: p.v - n.v = 2 * p.i;
+      current: p.i + n.i = 0;
+    }
+    """
+  ending = """
+
+    Resistor's own connectors count as open, so a correct component can fail when it's checked alone.
+
+    Resistor can't be solved: it has 4 equations for 4 unknowns, with 1 overdetermined part and 1 underdetermined part.
+
+    """
+  parts_found = """
+    Overdetermined: 3 equations for 2 unknowns, 1 too many.
+
+    Underdetermined: 1 equation for 2 unknowns, 1 too few.
+
+    """
+  options = each("", " --brief", " --reduce", " --fold")
+  with_tool(() => {
+    expect run_command("--brief -", input: model)
+      == CommandResult { exit_code: 1, stdout: parts_found + ending }
+    expect run_command("parts --model Resistor{options}").stdout.ends_with(ending)
+  })
+}
