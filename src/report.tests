@@ -223,7 +223,11 @@ fn Case.expected_part(self, part: Part, is_over: Bool) -> ShownPart {
 
 fn Case.check_faults(self, report: Str, faults: Faults) {
   paragraphs = report.split_text("\n\n").filter(text => not text.starts_with("This may be"))
-  shown = paragraphs[..paragraphs.size - 1].map(paragraph => @read_part(paragraph))
+
+  // A draft always has a connector of its own.
+  expect paragraphs[paragraphs.size - 2]
+    == "Pack's own connectors count as open, so a correct component can fail when it's checked alone."
+  shown = paragraphs[..paragraphs.size - 2].map(paragraph => @read_part(paragraph))
   over = faults.overdetermined.map(part => @expected_part(part, is_over: true))
   under = faults.underdetermined.map(part => @expected_part(part, is_over: false))
   expect shown.sorted() == (over + under).sorted()
@@ -411,6 +415,18 @@ test "a reduced report shows the parts that it should, in plain names" (
   flaw_count: FlawCount,
 ) {
   check_reduced_report(seed, flaw_count)
+}
+
+// Each of a draft's models has a connector, so this puts the last inside one that has none.
+test "a model whose connectors are all its components' isn't told that they're open" (
+  seed: Int,
+  flaw_count: FlawCount,
+  may_reduce: Bool,
+) {
+  files = spelling.files(drafts.draw(seed, flaw_count), seed)
+    + [File { name: "top", bytes: `model Top { Pack pack; unknown x; }`.bytes }]
+  outcome = checker.check(files, "Top", may_reduce: may_reduce)
+  expect not outcome.is_sound and not outcome.report.contains("count as open")
 }
 
 fn report_on(text: Str) -> Text {
