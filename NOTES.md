@@ -29,7 +29,7 @@ None.
 - A `sum` is never an exact number, so a comparison with one isn't settled.
 - A missing ground isn't noticed, and nor is an equation that's repeated in place of a missing one.
 - `der` takes one variable. For a second derivative, declare another unknown for the first.
-- The checked model's own inputs count as known, and its own connectors as open on the outside.
+- The checked model's own inputs count as known, and its own connectors as open on the outside. The note that says so comes after any on high index. An empty array of connectors doesn't bring it.
 - A junction's potentials are each set equal to those of one connector: the first by name and index, with the model's own before its components'.
 - A part is a connected piece of the overdetermined or underdetermined equations and unknowns. An underdetermined one includes all that depends on what's missing. A faulty model gets no solving order.
 - "Look at" names each model that touches a part and whose own count is off in the same direction. A model answers for its unknowns and its connectors' potentials, and for its components' inputs and flows. It's a hint: a model that supplies an equation for a component's `unknown`, and not an `input`, makes both counts look off.

@@ -17,7 +17,9 @@ Take Ohm's law out of the resistor, and half of the battery pack is left undeter
     Pack can't be solved: it has 43 equations for 44 unknowns, with 1 underdetermined part.
 
 Without `--brief`, each part lists its unknowns and equations. `-` is standard input. The model
-that's checked is the one that no other uses, unless `--model NAME` chooses another.
+that's checked is the one that no other uses, unless `--model NAME` chooses another. Its own
+connectors count as open, so a correct component can fail when it's checked alone. A faulty model that
+has one is told so.
 
 It exits with 0 if the model is sound, 1 if it isn't, 2 if the input can't be read or expanded, and
 3 if the report couldn't be written. A pack of a million equations takes about 1.5 s and 750 MB, and

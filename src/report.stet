@@ -191,6 +191,13 @@ fn Report.add_faults(edit self, faults: Faults) {
     @line("Try --reduce.\n")
   }
 
+  instances = @model.tree.instances
+  if instances[tree.root].children.any(child => instances[child].is_connector()) {
+    @line(
+      "{@model_name()}'s own connectors count as open, so a correct component can fail when it's checked alone.\n"
+    )
+  }
+
   var counts = List<Text>()
   for (count, word) in [
     (faults.overdetermined.size, "over"),
