@@ -164,3 +164,20 @@ test "a settled `if` can give a parameter's value or an index" {
   expect report_on(model, is_brief: true)
     == "Ring is structurally sound: 4 equations in 1 block. The largest has 4 equations.\n"
 }
+
+test "a table of 1,000 pieces isn't nesting, and mentions what its last branch does" {
+  pieces = List.filled_by(
+    1000,
+    at => "if soc < {F64(at + 1) / 1000.0} then {3.0 + F64(at + 1) / 1000.0} else",
+  )
+  model = """
+    model Cell \{
+      unknown soc, v, top;
+      der(soc) = -v;
+      top = 4.2 + v / 100;
+      v = {pieces.join("\n")} top;
+    }
+    """
+  expect report_on(model, is_brief: true)
+    == "Cell is structurally sound: 3 equations in 2 blocks. The largest has 2 equations.\n"
+}
