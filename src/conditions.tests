@@ -271,6 +271,12 @@ test "a model is judged as if each settled `if` were its chosen branch" (seed: I
   }
 }
 
+test "any `if` can be a chain that's longer than nesting may be" (seed: Int) {
+  term = draw_term(seed)
+  lengthened = as_written(term).replace("if ", "if 1 < 0.5 then 0 else ".repeat(510) + "if ")
+  expect (term.text(), findings(lengthened)) == (term.text(), findings(rewritten(term)))
+}
+
 // What the first of these statements' equations mentions when `k` is 3, unless they're refused.
 fn first_row(node: Node, statements: Str) -> Text? {
   findings("{node.declarations()}for k in 3:3 \{ {statements} }")?.first()

@@ -72,6 +72,24 @@ test "logic can be of any length" {
   expect grouped(link.repeat(2000) + "a").count("a") >= 2001
 }
 
+test "an `if` is nesting unless it comes straight after `else`" {
+  (before, after) = each(
+    ("if ", " then a else a"),
+    ("if a then ", " else a"),
+    ("if a then a else (", ")"),
+    ("if a then a else a + ", ""),
+    ("if a then a else if a then ", " else a"),
+  )
+  expect grouped(before.repeat(max_nesting) + "a" + after.repeat(max_nesting)) fails TooDeep {}
+}
+
+test "a chain takes nothing from the nesting that's allowed in its pieces" {
+  deepest = "(".repeat(max_nesting - 2) + "a" + ")".repeat(max_nesting - 2)
+  pieces = "if a then a else ".repeat(each(0, 1, 20_000))
+  expect grouped("{pieces}if {deepest} then {deepest} else {deepest}") succeeds
+  expect grouped("{pieces}if a then a else ({deepest})") fails TooDeep {}
+}
+
 test "a `not` takes nothing from the nesting that's allowed after it" {
   depth = max_nesting - 3
   expect grouped("not not a + (".repeat(depth) + "a" + ")".repeat(depth)).count("not") == 2 * depth
