@@ -50,7 +50,7 @@ None.
 - Connecting a connector to itself is a mistake, and so is a model that contains itself. Repeating a connection or a label isn't.
 - A line ends with LF, CR LF or CR, and nothing else ends a `//` comment.
 - Names are compared after Unicode composition (NFC), and case matters.
-- Expressions and loops can each nest 500 deep, which keeps them within the stack.
+- Expressions and loops can each nest 500 deep, which keeps them within the stack. An `if` straight after `else` isn't nesting, however long the chain, but one in parentheses there is.
 - The checked model itself and parameters don't count toward the 5,000,000 variables, connectors and components. Inputs and a connector's variables do. A model that's over several limits is told of one, and one that also has another mistake may be told of that instead.
 - A model within the limits can still need several GB. Running out of memory exits with 102, unless the system kills the program before then.
 - A closed output pipe ends the program quietly with 141.

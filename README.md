@@ -180,6 +180,8 @@ isn't settled mentions both of its branches, and the rest of its condition.
 terms have to be from -2^63 to 2^63 - 1, which is about 9.2e18. So `1e-18 > 0` is settled, and
 `1e-19 > 0` isn't. A decimal of more than 38 significant digits or places may be too large as well.
 
+A chain of `else if` pieces can be of any length, as a measured table needs.
+
 The branch that isn't taken is passed over, and so is any settled piece of an `if`'s condition. It
 mentions nothing, a `der` in it makes no state, and its indexes and ranges aren't checked. A misspelt
 name there is still a mistake, and so is a parameter that depends on itself. Reports show each

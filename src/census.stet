@@ -94,7 +94,12 @@ fn Census.add_sums(edit self, edit scope: Scope, copies: Int, expr: Expr) {
       census.add_sums(edit turn, count, term)
     })
   } else {
-    for operand in @outline.live_operands(scope, expr) { @add_sums(edit scope, copies, operand) }
+    var at: Size = 0
+    while at < expr.operands.size {
+      for operand in @outline.next_live_operands(scope, expr, edit at) {
+        @add_sums(edit scope, copies, operand)
+      }
+    }
   }
 }
 

@@ -112,16 +112,7 @@ fn Parser.primary(edit self) -> Expr {
     return inner
   }
 
-  if @eat("if") {
-    was_in_condition = replace(edit @is_in_condition, true)
-    condition = @expression()
-    @is_in_condition = was_in_condition
-    @need("then")
-    chosen = @expression()
-    @need("else")
-    return Expr { form: :choice, operands: [condition, chosen, @expression()], place }
-  }
-
+  if @peek().text == "if" { return @choice() }
   if @eat_call("der") {
     if @peek().kind != :name { fail @expected("the name of a variable") }
     variable = @reference()
@@ -142,6 +133,23 @@ fn Parser.primary(edit self) -> Expr {
   if @peek(1).text != "(" { return Expr { form: :reference(@reference()), place } }
   function = @name()
   Expr { form: :call(function.text), operands: @expressions_between("(", ")"), place }
+}
+
+// An `if` straight after `else` is another piece of the same expression, so it isn't nesting.
+fn Parser.choice(edit self) -> Expr {
+  place = @peek().place
+  var operands = List<Expr>()
+  while @eat("if") {
+    was_in_condition = replace(edit @is_in_condition, true)
+    operands.push(@expression())
+    @is_in_condition = was_in_condition
+    @need("then")
+    operands.push(@expression())
+    @need("else")
+  }
+
+  operands.push(@expression())
+  Expr { form: :choice, operands, place }
 }
 
 // Parses a list with commas. It's empty if `open` doesn't come next.

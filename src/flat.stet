@@ -74,8 +74,13 @@ fn add_mentions(edit equation: Equation, tree: Tree, scope: Scope, expr: Expr) {
       range,
       turn => add_mentions(edit equation, tree, turn, expr.operands[0]),
     )
-    else => for operand in tree.live_operands(scope, expr) {
-      add_mentions(edit equation, tree, scope, operand)
+    else => {
+      var at: Size = 0
+      while at < expr.operands.size {
+        for operand in tree.next_live_operands(scope, expr, edit at) {
+          add_mentions(edit equation, tree, scope, operand)
+        }
+      }
     }
   }
 }

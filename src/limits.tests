@@ -68,6 +68,15 @@ test "loops and sums are counted exactly where their turns differ" {
     (`for i in 1:3 { for j in 1:2 { 0 = sum(1 for k in 1:i); } }`, 3 + 6 + 12),
     (`Pump c[2](n = 3); for i in 1:2 { for j in 1:c[i].n {} }`, 2 + 6),
     (`for i in 1:3 { 0 = if i == 2 then sum(1 for j in 1:5) else 0; }`, 3 + 5),
+    (
+      `for i in 1:3 { 0 = if time > 0 then 0 else if i == 2 then 0 else sum(1 for j in 1:5); }`,
+      3 + 10,
+    ),
+    (
+      `for i in 1:3 { 0 = if time > 0 then sum(1 for j in 1:5) else if i == 2 then 0 else 1; }`,
+      3 + 15,
+    ),
+    (`for i in 1:3 { 0 = if i < 1.5 then sum(1 for j in 1:5) else 0; }`, 3 + 5),
     (`for i in 1:3 { 0 = if i == 1 or sum(1 for j in 1:5) > 0 then 1 else 0; }`, 3 + 10),
     (`0 = if sum(i == 1 or sum(1 for j in 1:5) > 0 for i in 1:3) then 1 else 0;`, 3 + 10),
     (`0 = if time > 0 then sum(1 for j in 1:5) else sum(1 for j in 1:2);`, 7),

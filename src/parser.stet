@@ -9,7 +9,8 @@ import ./syntax {
   Definition, Expr, Member, Name, Operator, Range, Reference, Relation, Segment, Statement,
 }
 
-// Deeper nesting is refused, since it could overflow the stack. Long sums don't count as nesting.
+// Deeper nesting is refused, since it could overflow the stack. Long sums and `else if` chains
+// don't count as nesting.
 const max_nesting = 500
 
 type Parser {

@@ -73,18 +73,33 @@ fn Tree.joint_truth(self, scope: Scope, sides: [Expr], decisive: Bool) -> Bool? 
   if are_all_settled { not decisive } else { none }
 }
 
-// The position among an `if`'s operands of the branch that's taken, if its condition is settled.
+// The position among an `if`'s operands of the branch that's taken, if that's settled.
 fn Tree.chosen_branch(self, scope: Scope, choice: Expr) -> Size? {
-  if try @truth(scope, choice.operands[0]) { 1 } else { 2 }
+  last = choice.operands.size - 1
+  for at in 0..last by 2 {
+    if try @truth(scope, choice.operands[at]) { return at + 1 }
+  }
+
+  last
 }
 
-// The operands that aren't passed over.
-pub fn Tree.live_operands(self, scope: Scope, expr: Expr) -> [Expr] {
+// Moves `at` past some of an expression's operands, and returns those that aren't passed over. An
+// `if` is taken a piece at a time, and anything else all at once.
+pub fn Tree.next_live_operands(self, scope: Scope, expr: Expr, edit at: Size) -> [Expr] {
   from expr
 
-  match expr.form {
-    :choice if @chosen_branch(scope, expr) is some(at) => expr.operands[at..at + 1]
-    :conjunction(true) | :disjunction(true) if @truth(scope, expr) is not none => []
-    else => expr.operands
+  rest = expr.operands[at..]
+  (live, count) = match expr.form {
+    :choice if rest.size > 1 => match @truth(scope, rest[0]) {
+      some(true) => (rest[1..2], rest.size)
+      some(false) => (rest[..0], 2)
+      none => (rest[..2], 2)
+    }
+    :conjunction(true) | :disjunction(true) if @truth(scope, expr) is not none =>
+      (rest[..0], rest.size)
+    else => (rest, rest.size)
   }
+
+  at += count
+  live
 }

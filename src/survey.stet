@@ -15,11 +15,21 @@ fn range_reads(range: Range, counter: Str) -> Bool {
   reads(range.first, counter) or reads(range.last, counter)
 }
 
+// Whether a counter is read by one of an `if`'s conditions that has a sum in it or after it.
+fn pieces_vary(operands: [Expr], counter: Str) -> Bool {
+  last_sum = operands.find_last_where(has_sum) else return false
+  for at in 0..operands.size - 1 by 2 {
+    if at <= last_sum and reads(operands[at], counter) { return true }
+  }
+
+  false
+}
+
 // Whether a counter's value could change how many turns an expression's sums take.
 pub fn sums_vary(expr: Expr, counter: Str) -> Bool {
   varies_here = match expr.form {
     :sum(range, _) => range_reads(range, counter)
-    :choice => has_sum(expr) and reads(expr.operands[0], counter)
+    :choice => pieces_vary(expr.operands, counter)
     :conjunction(_) | :disjunction(_) => has_sum(expr) and reads(expr, counter)
     else => false
   }

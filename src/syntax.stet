@@ -56,7 +56,7 @@ pub type Form =
   | inversion(Size)  // `not`, written this many times in a row
   | conjunction(is_in_condition: Bool)  // `and`, of two or more operands
   | disjunction(is_in_condition: Bool)  // `or`, likewise
-  | choice  // an `if`, whose operands are its condition and its two branches
+  | choice  // an `if`, with a condition and a branch for each piece, and then its last `else`
   | sum(Range, does_vary: Bool)  // see `Loop`
 
 pub table Operator | symbol: Str {
