@@ -22,6 +22,27 @@ expect_too_large 'model M { unknown x; 0 = sum(sum(x for j in 1:10^4) for i in 1
 doubling=$(for n in $(seq 1 60); do echo "model L$n { L$((n + 1)) a, b; }"; done)
 expect_too_large "$doubling model L61 {}" '5,000,000 variables'
 
+# This has 5 billion turns and a bad range, and either may be named.
+cat > m.eqs <<'END'
+connector Pin { potential v; flow i; }
+model Cell { Pin p; p.v = 0; }
+model Pack {
+  parameter n = 100000;
+  Pin bus;
+  Cell cell[n];
+  for k in 1:n {
+    for j in 1:k / 2 { }
+    for j in 1:k { connect(bus, cell[j].p); }
+  }
+}
+END
+code=0
+timeout 10 "$PROGRAM" m.eqs > out 2> err || code=$?
+if [ "$code" != 2 ] || [ -s out ] || ! grep -q -e 'too large' -e "^m.eqs:8:16: .*whole number" err; then
+  echo "expected a runaway loop to be refused, but got exit code $code (124 is a timeout): $(cat err)"
+  exit 1
+fi
+
 # Takes a model, and the start of its verdict.
 expect_checked() {
   echo "$1" > m.eqs
