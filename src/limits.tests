@@ -119,6 +119,35 @@ test "beside another mistake, the order still doesn't decide whether a model is 
   expect one == other
 }
 
+// These come to light on the first turn of the loop over `k`, or after 90 million turns in it.
+const other_mistakes: List<Text> = [
+  `for b in 1:k / 2 {}`,
+  `for b in 1:(if k < 10 then 0 else pi) {}`,
+  `0 = sum(1 for b in 1:(if k < 10 then 0 else 1.0));`,
+  `for b in 1:c[max(1, k - 7)].n {}`,
+  `connect(own[max(1, k - 7)], c[1].a);`,
+  `connect(own[1], own[1]);`,
+]
+
+const runaways: List<Text> = [
+  `for j in 1:10^7 { connect(own[1], c[1].a); }`,
+  `for j in 1:10^7 { connect(c[1].a, c[2].a); }`,
+  `for j in 1:10^(15 * min(k - 1, 1)) { connect(own[1], own[2]); }`,
+  `0 = sum(own[1].p for j in 1:10^7);`,
+]
+
+// A test's own time limit is what fails this, if the program starts on the loop.
+test "a runaway loop is refused at once, whatever other mistake is beside it" {
+  (mistake, runaway) = (each(other_mistakes), each(runaways))
+  (before, after) = each(("", ""), (`for i in k:k {`, `}`))
+  body = each("{before} {mistake} {after} {runaway}", "{before} {runaway} {after} {mistake}")
+  files = pack("Pump c[2]; Pipe own[2]; for k in 1:10^6 \{ {body} }")
+  message = mistake_of(() => { _ = checker.check(files, "Pack") })
+  expect ["too large", "whole number", "is outside", "to itself"].any(
+    words => message.contains(words)
+  )
+}
+
 fn mistake_in(body: Str) -> Text { census_of(pack(body)) }
 
 test mistake_in {
