@@ -43,7 +43,7 @@ None.
 - The blocks that a folded step counts can need each other, as `x[k] = x[k - 1]` does. They're solved in the order in which they're listed without `--fold`.
 - For `--fold`, two kinds of connector are different even if they have the same members. An `unconnected` equation is made in the model that leaves the connector open, which for the checked model's own connectors is that model.
 - If a model has two written equations with the same label and text, at the same turn of their loops, they're listed in the order of the source. So swapping them can change which line of their block gets a count with `--fold`.
-- Only one mistake is reported, which needn't be the earliest in the source. Names are checked in every model, but sizes and indexes only in the one that's expanded.
+- Only one mistake is reported, which needn't be the earliest in the source. A bad range is reported before a bad index in an equation or a `connect`. Names are checked in every model, but sizes and indexes only in the one that's expanded.
 - A declaration can use only its own model's parameters. A parameter is a single number, a setting applies to every element of an array, and a connector holds no arrays.
 - A number is whole only if whole numbers led to it at every step, so `7 / 2 * 2` and `max(3, 0.5)` aren't. A power's exponent has to be whole, and can be negative, so `2 ^ -1` is exact and `2 ^ 2.0` isn't.
 - `div` rounds down, and `mod` has its divisor's sign. A range whose end is below its start is empty.

@@ -254,8 +254,7 @@ ends with an answer, and say nothing of how long it takes.
   to, the high-index hint and exit codes.
 - That the program gives an answer at all, and doesn't panic or run forever: on all of the above,
   and on a model at each limit.
-- That a runaway size is refused within seconds: by examples. It can take minutes or more if the
-  model also has a range that can't be worked out, as REVIEWS.md shows.
+- That a runaway size is refused within seconds, even beside another mistake: by examples.
 - That its time follows the model's size: on generated grids of one to three dimensions, with neither
   `--reduce` nor `--fold`.
 - That what a loop or a sum holds costs nothing while it's empty: on generated loops and sums.

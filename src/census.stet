@@ -3,8 +3,9 @@
 // An array's elements are all alike, and so are the turns of most loops. So one of each is looked
 // at, and `copies` says how many it stands for.
 //
-// A range or an index that can't be worked out is left for the expansion to report. Failing at it
-// here would let the order of the source decide whether a model is too large.
+// A range that can't be worked out cuts short the count of the loops around it. It's reported when
+// the rest has been counted, since failing at it would let the order of the source decide whether a
+// model is too large. A bad index is left for the expansion to report.
 import ./library { Library, Template }
 import ./source { Mistake, Place }
 import ./syntax { Expr, Loop, Range, Statement }
@@ -44,7 +45,7 @@ type Census {
   outline: read Tree,
   equations: Tally = Tally { measure: :equations },
   turns: Tally = Tally { measure: :turns },
-  bad_ranges: Int = 0,  // how many couldn't be worked out
+  bad_ranges: List<(Size, Mistake)> = [],  // each with the instance that it's in
 }
 
 // Counts a loop's turns, and then has `add_body` count what's in them.
@@ -56,12 +57,8 @@ fn Census.add_loop(
   does_vary: Bool,
   add_body: fn(edit Census, edit Scope, Int) fails Mistake,
 ) {
-  bounds = (
-    @outline.tentative_value(scope, range.first)?.as_whole(),
-    @outline.tentative_value(scope, range.last)?.as_whole(),
-  )
-  (some(first), some(last)) = bounds else {
-    @bad_ranges += 1
+  (first, last) = @outline.bounds(scope, range) catch mistake {
+    @bad_ranges.push((scope.instance, mistake))
     return
   }
 
@@ -74,14 +71,14 @@ fn Census.add_loop(
     (first, copies * (last - first + 1))
   }
 
-  earlier_bad_ranges = @bad_ranges
+  earlier_bad_ranges = @bad_ranges.size
   scope.counters.push((range.counter.text, first))
   for value in first..=last_visited {
     scope.counters[scope.counters.size - 1].1 = value
     add_body(edit self, edit scope, body_copies)
 
-    // The expansion won't get past this turn either.
-    if @bad_ranges > earlier_bad_ranges { break }
+    // The model will be refused in any case.
+    if @bad_ranges.size > earlier_bad_ranges { break }
   }
 
   _ = scope.counters.pop()
@@ -188,6 +185,13 @@ pub fn check(library: Library, model: Template) {
   for id, instance in outline.instances {
     var scope = Scope { instance: id }
     census.add_statements(edit scope, copies_of[id], instance.template.statements)
+  }
+
+  // Some turns may not have been counted, so nothing after this may take them. The range that's
+  // named is the first that an expansion would come to.
+  bad_ranges = census.bad_ranges.group_by(((id, _)) => id)
+  for id in outline.order {
+    if bad_ranges.get(id) is some([(_, mistake), ..]) { fail mistake }
   }
 
   // These come last, since finding them takes whole loops, which are now known to end soon.

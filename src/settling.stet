@@ -42,7 +42,7 @@ fn Tree.parameter_value(self, scope: Scope, expr: Expr) -> Number? {
 // A mistake, such as an index that's out of range, doesn't count in what turns out to be passed
 // over. So here it only leaves the number unknown. If it does count, it's met again when the
 // expression is expanded.
-pub fn Tree.tentative_value(self, scope: Scope, expr: Expr) -> Number? {
+fn Tree.tentative_value(self, scope: Scope, expr: Expr) -> Number? {
   @value(scope, expr) catch source.Mistake(_) { none }
 }
 

@@ -55,11 +55,17 @@ fn Tree.whole_value(self, scope: Scope, expr: Expr) -> Int {
     else fail @mistake(scope, expr.place, "this can't be worked out as a whole number")
 }
 
+// A range's first and last values.
+pub fn Tree.bounds(self, scope: Scope, range: Range) -> (Int, Int) {
+  (@whole_value(scope, range.first), @whole_value(scope, range.last))
+}
+
 // Calls `visit` for each turn of a loop.
 pub fn Tree.for_each_turn(self, scope: Scope, range: Range, visit: fn(Scope) fails source.Mistake) {
+  (first, last) = @bounds(scope, range)
   var inner = copy scope
   inner.counters.push((range.counter.text, 0))
-  for value in @whole_value(scope, range.first)..=@whole_value(scope, range.last) {
+  for value in first..=last {
     inner.counters[scope.counters.size].1 = value
     visit(inner)
   }

@@ -6,6 +6,7 @@ import ./parser
 const parts = """
   connector Pin \{ potential v; flow i; }
   model Row \{ parameter n = 1, twice = 2 * n; unknown x[twice]; }
+  model Span \{ parameter n; for i in 1:3 \{ for k in 1:n / i \{} } } model Spans \{ Span s(n = 1); }
   model Cell \{ Pin p; unknown soc; }
   """
 
@@ -42,5 +43,6 @@ test mistake_in {
   `unknown x[-1];`                      => "2:11 an array can't have -1 elements"
   `unknown x[n]; parameter n;`          => "2:11 this can't be worked out as a whole number"
   `unknown x[3 / 2];`                   => "2:11 this can't be worked out as a whole number"
+  `Span z(n = 0.5); Spans a[2];`        => "5:53 this can't be worked out as a whole number, in a[1].s, when i = 2"
   `Row r(n = 1.5);`                     => "4:55 this can't be worked out as a whole number, in r"
 }
