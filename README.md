@@ -227,6 +227,8 @@ ends with an answer, and say nothing of how long it takes.
   - Each line of a solving order is shown or counted exactly once. A line that's shown is the first
     of the alike lines in its step, and counts just the rest of those.
   - Listing the lines, finding which are alike, and printing the steps in order are only tested.
+- A sum, difference, product or quotient of two exact numbers is never rounded, if it has a value.
+  Reading decimals, powers, comparisons, and when a result is too large to hold are only tested.
 - A count of a model's size is refused just when it goes over its limit. The counting itself, and
   that the limits are the numbers given above, are only tested.
 

@@ -25,12 +25,32 @@ pub fn Number.as_whole(self) -> Int? {
 
 pub fn Number.is_zero(self) -> Bool { @numerator() == 0 }
 
+// Whether a number is just this ratio.
+spec fn Number.equals(self, numerator: Int, denominator: Int) -> Bool {
+  denominator != 0 and @numerator() * denominator == numerator * @denominator()
+}
+
+// The prelude's `gcd` takes only Ints.
+fn gcd(one: i128, other: i128) -> i128 {
+  require one > 0, other >= 0
+  claim result > 0 and one % result == 0 and other % result == 0
+
+  if other == 0 { one } else { gcd(other, one % other) }
+}
+
 fn fraction(numerator: i128, denominator: i128) -> Number? {
+  claim if result is some(number) { number.equals(numerator, denominator) }
+
   if denominator == 0 { return none }
-  var common = numerator.abs(), rest = denominator.abs()
-  while rest != 0 { (common, rest) = (rest, common % rest) }
-  if denominator < 0 { common = -common }
-  :fraction(try Int.of(numerator / common), try Int.of(denominator / common))
+  (top, bottom) = if denominator < 0 {
+    (-numerator, -denominator)
+  } else {
+    (numerator, denominator)
+  }
+
+  common = gcd(bottom, top.abs())
+  prove top == top / common * common and bottom == bottom / common * common
+  :fraction(try Int.of(top / common), try Int.of(bottom / common))
 }
 
 // Reads a number token, such as `12`, `0.5` or `2e-3`.
@@ -62,6 +82,18 @@ fn power(base: Number, exponent: Int) -> Number? {
 }
 
 pub fn apply(left: Number, operator: Operator, right: Number) -> Number? {
+  // Nothing is rounded.
+  claim if result is some(number) {
+    (a, b, c, d) = (left.numerator(), left.denominator(), right.numerator(), right.denominator())
+    match operator {
+      :add => number.equals(a * d + c * b, b * d)
+      :subtract => number.equals(a * d - c * b, b * d)
+      :multiply => number.equals(a * c, b * d)
+      :divide => number.equals(a * d, b * c)
+      :power => true
+    }
+  }
+
   if (left, right) is (:whole(a), :whole(b)) and whole.apply(a, operator, b) is some(number) {
     return :whole(number)
   }
