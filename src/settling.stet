@@ -85,7 +85,7 @@ fn Tree.chosen_branch(self, scope: Scope, choice: Expr) -> Size? {
 
 // Moves `at` past some of an expression's operands, and returns those that aren't passed over. An
 // `if` is taken a piece at a time, and anything else all at once.
-pub fn Tree.next_live_operands(self, scope: Scope, expr: Expr, edit at: Size) -> [Expr] {
+pub inline fn Tree.next_live_operands(self, scope: Scope, expr: Expr, edit at: Size) -> [Expr] {
   from expr
 
   rest = expr.operands[at..]
