@@ -18,8 +18,8 @@ Take Ohm's law out of the resistor, and half of the battery pack is left undeter
 
 Without `--brief`, each part lists its unknowns and equations. `-` is standard input. The model
 that's checked is the one that no other uses, unless `--model NAME` chooses another. Its own
-connectors count as open, so a correct component can fail when it's checked alone. A faulty model that
-has one is told so.
+connectors count as open, so a correct component can fail when it's checked alone. A faulty model
+that has one is told so.
 
 It exits with 0 if the model is sound, 1 if it isn't, 2 if the input can't be read or expanded, and
 3 if the report couldn't be written. A pack of a million equations takes about 1.5 s and 750 MB, and
@@ -180,12 +180,12 @@ isn't settled mentions both of its branches, and the rest of its condition.
 terms have to be from -2^63 to 2^63 - 1, which is about 9.2e18. So `1e-18 > 0` is settled, and
 `1e-19 > 0` isn't. A decimal of more than 38 significant digits or places may be too large as well.
 
-A chain of `else if` pieces can be of any length, as a measured table needs.
-
 The branch that isn't taken is passed over, and so is any settled piece of an `if`'s condition. It
 mentions nothing, a `der` in it makes no state, and its indexes and ranges aren't checked. A misspelt
 name there is still a mistake, and so is a parameter that depends on itself. Reports show each
 equation as it was written.
+
+A chain of `else if` pieces can be of any length, as a measured table needs.
 
 ## What's proved and what's tested
 The proofs cover the middle of the job: from the expanded equations, with the variables that were

@@ -92,6 +92,10 @@ table Context | barred: [Kind] {
   declaration | [:value, :time, :counter, :setting]
 }
 
+fn Node.is_allowed_in(self, context: Context) -> Bool {
+  not context.barred.has(@kind) and @operands.all(operand => operand.is_allowed_in(context))
+}
+
 fn draw(edit rng: Rng, role: Role, depth: Int, context: Context = :equation) -> Node {
   kinds = if depth == 0 { role.leaves } else { role.kinds }
   kind = rng.choice(kinds.filter(each => not context.barred.has(each)))
@@ -295,7 +299,8 @@ test "a number has its exact value, and is whole just if it should be" (seed: In
     expect (choice, first_row(node, choice)) == (choice, first_row(node, chosen))
 
     range = "for j in 0:0 * ({node.text()}) \{ 0 = 0; }"
-    expect (range, first_row(node, range) is not none) == (range, value?.is_whole == true)
+    expect (range, first_row(node, range) is not none)
+      == (range, value?.is_whole == true and node.is_allowed_in(:index))
   }
 }
 
