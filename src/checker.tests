@@ -1,18 +1,12 @@
 import random
 import ./drafts { FlawCount }
+import ./samples { brief, check_text, example_pack, example_parts }
 import ./spelling
 
-const parts: Str = embed "../examples/parts.eqs"
-const pack: Str = embed "../examples/pack.eqs"
-
-fn check_text(text: Str, is_brief: Bool = true) -> Outcome {
-  check([File { name: "m", bytes: text.bytes }], none, is_brief)
-}
-
 fn edited_pack(before: Str, after: Str) -> Text {
-  text = "{parts}{pack}"
+  text = example_parts + example_pack
   expect text.count(before) == 1
-  check_text(text.replace(before, after)).report
+  check_text(text.replace(before, after), brief).report
 }
 
 test "a missing equation is traced to its component" {
@@ -31,19 +25,20 @@ test "an input with no equation is traced to the model that should give it one" 
 }
 
 test "a long list of instances is cut short" {
-  text = parts.replace("voltage:", "//") + pack.replace("n = 3", "n = 96")
-  expect check_text(text).report.contains("here as cell[1], cell[2], cell[3] and 93 more.\n")
+  text = example_parts.replace("voltage:", "//") + example_pack.replace("n = 3", "n = 96")
+  expect check_text(text, brief).report.contains("here as cell[1], cell[2], cell[3] and 93 more.\n")
 }
 
 test "losing or repeating any one equation of a part is blamed on that part alone" {
-  lines = parts.lines()
+  lines = example_parts.lines()
   var model = ""
   for at, line in lines {
     if line.words().list() is ["model", name, ..] { model = name }
     if not line.contains(" = ") or line.contains("parameter") { continue }
     for (replacement, direction) in [("", "too few"), ("{line}{line}", "too many")] {
-      edited = [lines[..at].join("\n"), replacement, lines[at + 1..].join("\n"), pack].join("\n")
-      outcome = check_text(edited)
+      edited =
+        [lines[..at].join("\n"), replacement, lines[at + 1..].join("\n"), example_pack].join("\n")
+      outcome = check_text(edited, brief)
       hints = outcome.report.lines().filter(each => each.contains("Look at"))
       expect not outcome.is_sound and not hints.is_empty()
       expect hints.all(hint => hint.contains("Look at {model} ") and hint.contains(direction))
@@ -59,7 +54,7 @@ test "components that are joined wrongly aren't blamed themselves" {
 
 test "states that are tied together are named, and explained" {
   tied = `model A { unknown a, b, q; der(a) = q; der(b) = -q; a = b; }`
-  report = check_text(tied, is_brief: false).report
+  report = check_text(tied).report
   expect report.starts_with("""
     Overdetermined: 1 equation for 0 unknowns, 1 too many.
       Equations:
@@ -70,7 +65,7 @@ test "states that are tied together are named, and explained" {
 
     """)
   expect report.contains("high index")
-  expect not check_text(tied.replace("a = b", "1 = 2")).report.contains("high index")
+  expect not check_text(tied.replace("a = b", "1 = 2"), brief).report.contains("high index")
 }
 
 // Edits to a small, sound circuit.
@@ -141,13 +136,13 @@ fn circuit_text(edits: Edits, seed: Int) -> Text {
 }
 
 test "reordering the source never changes the report" (edits: Edits, seed: Int) {
-  outcome = check_text(circuit_text(edits, 0), is_brief: false)
-  expect outcome == check_text(circuit_text(edits, seed), is_brief: false)
+  outcome = check_text(circuit_text(edits, 0))
+  expect outcome == check_text(circuit_text(edits, seed))
   if edits.is_empty() { expect outcome.is_sound }
 }
 
 fn check_draft(models: [drafts.Model], order: Int) -> Outcome {
-  check(spelling.files(models, order), "Pack")
+  check(spelling.files(models, order), Options { model: "Pack" })
 }
 
 fn without_places(report: Str) -> List<Text> { report.lines().map(spelling.without_place) }
@@ -188,18 +183,17 @@ test "drafts get every kind of report" {
 }
 
 test "a component can be checked alone, with its connectors open" {
-  files = [File { name: "m", bytes: parts.bytes }]
-  expect check(files, "CoolingPlate").is_sound
+  expect check_text(example_parts, Options { model: "CoolingPlate" }).is_sound
 
   // A cell's voltages float until it's grounded, but that's no fault of its own.
-  cell = check(files, "Cell")
+  cell = check_text(example_parts, Options { model: "Cell" })
   expect not cell.is_sound and not cell.report.contains("Look at")
 }
 
 // Whether the report on a model with this body says that its own connectors count as open.
 fn explains_connectors(body: Str) -> Bool {
-  files = [File { name: "m", bytes: "model A \{ {body} }\n{parts}".bytes }]
-  check(files, "A").report.contains("A's own connectors count as open")
+  report = check_text("model A \{ {body} }\n{example_parts}", Options { model: "A" }).report
+  report.contains("A's own connectors count as open")
 }
 
 test explains_connectors {
@@ -213,5 +207,5 @@ test explains_connectors {
 test "the note on high index comes before the one on open connectors" {
   text =
     `connector Pin { potential v; flow i; } model A { Pin p; unknown y; der(p.v) = y; p.v = 1; }`
-  expect check_text(text).report.contains("Try --reduce.\n\nA's own connectors")
+  expect check_text(text, brief).report.contains("Try --reduce.\n\nA's own connectors")
 }

@@ -2,10 +2,8 @@
 // README.md. The checker has to say the same of both.
 import big { Integer }
 import random { Rng }
-import ./checker { File }
 import ./flat
-import ./library { Library }
-import ./parser
+import ./samples { brief, check_text, library_of }
 
 // An operand is put in parentheses only if its own level is below `operand_level`.
 table Kind   | pattern: Str                 | level: Int | operand_level: Int {
@@ -246,12 +244,12 @@ fn findings(statements: Str) -> List<Text>? {
     model Part \{ parameter n = 1; }
     model M \{ parameter m = 2, r = 1.50, free; Part c[2](n = 3); unknown x[3]; {statements} }
     """
-  library = Library.new(parser.parse(0, text))
+  library = library_of(text)
   model = flat.flatten(library, none) catch _ { return none }
   system = model.incidence()
   rows = List.filled_by(system.rows.size, at => "{model.equations[at].counters} {system.rows[at]}")
   unknowns = List.filled_by(system.column_count, column => model.unknown_name(column))
-  outcome = checker.check([File { name: "m", bytes: text.bytes }], none, is_brief: true)
+  outcome = check_text(text, brief)
   rows.sorted() + unknowns + outcome.report.lines().map(line => copy line).sorted()
 }
 

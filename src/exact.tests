@@ -1,11 +1,10 @@
 // Numbers at the edges of what can be held. conditions.tests draws ordinary ones.
-import ./library { Library }
-import ./parser
+import ./samples { library_of }
 import ./tree
 
 // The value that a parameter gets from this text, as a whole number or a fraction.
 fn value_of(text: Str) -> Text {
-  library = Library.new(parser.parse(0, "model A \{ parameter p = {text}; }"))
+  library = library_of("model A \{ parameter p = {text}; }")
   :constant(some(number)) =
     tree.expand(library, library.root(none)).instances[0].slot(0).first else return "unsettled"
   match number {

@@ -1,7 +1,8 @@
+import ./checker
 import ./drafts { FlawCount }
 import ./expansion
 import ./mistakes { mistake_of }
-import ./parser
+import ./samples { library_of }
 import ./spelling
 
 const parts = """
@@ -12,7 +13,7 @@ const parts = """
 
 // The unknowns that each equation mentions, in a model with this body.
 fn mentions(body: Str) -> Text {
-  library = Library.new(parser.parse(0, "model A \{\n{body} }\n{parts}"))
+  library = library_of("model A \{\n{body} }\n{parts}")
   model = flatten(library, "A")
   model.incidence().rows
     .map(row => row.map(column => model.unknown_name(column)).join(" "))
@@ -92,7 +93,7 @@ test "the table holds just the unknowns that each equation mentions" (
 ) {
   models = drafts.draw(seed, flaw_count)
   files = spelling.files(models, seed)
-  library = Library.new(files.flat_map(file => parser.parse(0, file.bytes)))
+  library = checker.read_library(files)
   model = flatten(library, "Pack")
   system = model.incidence()
   unknowns = List.filled_by(system.column_count, column => model.unknown_name(column))

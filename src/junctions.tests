@@ -1,5 +1,4 @@
-import ./library { Library }
-import ./parser
+import ./samples { library_of }
 
 const board_text = """
   connector Pin \{ potential v; flow i; }
@@ -17,7 +16,7 @@ table Pin | path: Str {
 
 // The equations for the connectors with these paths, when they're joined in `text`'s root model.
 fn equations_for(text: Str, connects: [List<Text>]) -> List<Text> {
-  library = Library.new(parser.parse(0, text))
+  library = library_of(text)
   root = tree.expand(library, library.root(none))
   ends = connects.map(paths => paths.map(path => End {
     connector: root.instances.find_where(instance => instance.path == path)

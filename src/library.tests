@@ -1,24 +1,23 @@
 import ./mistakes { mistake_of }
-import ./parser
-
-fn load(text: Str) -> Library { Library.new(parser.parse(0, text)) }
+import ./samples { library_of }
 
 test "members are sorted by name, and parameters by what they need" {
-  library = load(`model A { unknown x; parameter a = 2 * c, c = b + b, b; }`)
+  library = library_of(`model A { unknown x; parameter a = 2 * c, c = b + b, b; }`)
   template = library.root(none)
   expect template.members.map(member => member.name.text) == ["a", "b", "c", "x"]
   expect template.parameter_order == [1, 2, 0]
 }
 
 test "the model to check is the one that no other uses, wherever it stands" {
-  library = load(each(`model A { B b; } model B {}`, `model B {} connector C {} model A { B b; }`))
+  library =
+    library_of(each(`model A { B b; } model B {}`, `model B {} connector C {} model A { B b; }`))
   expect library.root(none).name.text == "A"
   expect library.root("B").name.text == "B"
   expect mistake_of(() => { _ = library.root("C") }) == "there's no model named `C`"
 }
 
 fn mistake_in(text: Str) -> Text {
-  mistake_of(() => { _ = load(text).root(none) })
+  mistake_of(() => { _ = library_of(text).root(none) })
 }
 
 test mistake_in {

@@ -1,12 +1,11 @@
 // Pads models up to each limit on their size, to show that they're counted exactly.
 import ./census
-import ./checker { File }
+import ./checker { File, Options }
 import ./drafts { FlawCount }
 import ./expansion
-import ./library { Library }
 import ./mistakes { mistake_of }
 import ./names
-import ./parser
+import ./samples { files_of }
 import ./spelling
 
 // The padding adds # to its own count, and leaves the others far below their limits.
@@ -25,7 +24,7 @@ fn padded(files: [File], limit: Limit, amount: Int) -> List<File> {
 // What the count finds wrong with the model Pack, which isn't expanded.
 fn census_of(files: [File]) -> Text {
   mistake_of(() => {
-    library = Library.new(files.flat_map(file => parser.parse(0, file.bytes)))
+    library = checker.read_library(files)
     names.check(library)
     census.check(library, library.root("Pack"))
   })
@@ -35,7 +34,10 @@ fn census_of(files: [File]) -> Text {
 fn expect_count(files: [File], limit: Limit, count: Int) {
   expect census_of(padded(files, limit, limit.most - count)) == "no mistake"
   over = padded(files, limit, limit.most - count + 1)
-  message = mistake_of(() => { _ = checker.check(over, "Pack", is_brief: true) })
+  message = mistake_of(() => {
+    _ = checker.check(over, Options { model: "Pack", is_brief: true })
+  })
+
   expect message.contains("too large") and message.contains(limit.words)
 }
 
@@ -58,9 +60,7 @@ const parts = """
   model Huge \{ unknown x[10^12]; for k in 1:10^15 \{} }
   """
 
-fn pack(body: Str) -> List<File> {
-  [File { name: "m", bytes: "model Pack \{\n{body} }\n{parts}".bytes }]
-}
+fn pack(body: Str) -> List<File> { files_of("model Pack \{\n{body} }\n{parts}") }
 
 test "loops and sums are counted exactly where their turns differ" {
   (body, turns) = each(
@@ -142,7 +142,7 @@ test "a runaway loop is refused at once, whatever other mistake is beside it" {
   (before, after) = each(("", ""), (`for i in k:k {`, `}`))
   body = each("{before} {mistake} {after} {runaway}", "{before} {runaway} {after} {mistake}")
   files = pack("Pump c[2]; Pipe own[2]; for k in 1:10^6 \{ {body} }")
-  message = mistake_of(() => { _ = checker.check(files, "Pack") })
+  message = mistake_of(() => { _ = checker.check(files, Options { model: "Pack" }) })
   expect ["too large", "whole number", "is outside", "to itself"].any(
     words => message.contains(words)
   )

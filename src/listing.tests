@@ -1,13 +1,10 @@
 // What `--fold` reports.
 import unicode
-import ./checker { File, Outcome }
+import ./checker { File, Options, Outcome }
 import ./drafts { FlawCount }
 import ./report { mentions_by_wording }
+import ./samples { check_text, example_pack, example_parts, folded }
 import ./spelling
-
-fn folded(name: Str, text: Str, may_reduce: Bool = false) -> Outcome {
-  checker.check([File { name, bytes: text.bytes }], may_reduce: may_reduce, is_folded: true)
-}
 
 test "an equation is folded across components" {
   model = """
@@ -27,7 +24,7 @@ test "an equation is folded across components" {
     Shelf is structurally sound: 24 equations in 24 blocks.
 
     """
-  expect folded("cells.eqs", model) == Outcome { is_sound: true, report }
+  expect check_text(model, folded, "cells.eqs") == Outcome { is_sound: true, report }
 }
 
 test "an equation is folded across a loop's turns, and the count has commas" {
@@ -46,7 +43,7 @@ test "an equation is folded across a loop's turns, and the count has commas" {
     Rod is structurally sound: 1,501 equations in 1,501 blocks.
 
     """
-  expect folded("rod.eqs", model) == Outcome { is_sound: true, report }
+  expect check_text(model, folded, "rod.eqs") == Outcome { is_sound: true, report }
 }
 
 test "a block of several equations is folded apart from the blocks of one" {
@@ -89,7 +86,7 @@ test "a block of several equations is folded apart from the blocks of one" {
     String is structurally sound: 16 equations in 5 blocks. The largest has 12 equations.
 
     """
-  expect folded("string.eqs", model) == Outcome { is_sound: true, report }
+  expect check_text(model, folded, "string.eqs") == Outcome { is_sound: true, report }
 }
 
 test "equations that only have the same text or line aren't alike" {
@@ -112,7 +109,7 @@ test "equations that only have the same text or line aren't alike" {
     Twins is structurally sound: 5 equations in 5 blocks.
 
     """
-  expect folded("twins.eqs", model) == Outcome { is_sound: true, report }
+  expect check_text(model, folded, "twins.eqs") == Outcome { is_sound: true, report }
 }
 
 test "each block of several equations stays a step of its own" {
@@ -137,7 +134,7 @@ test "each block of several equations stays a step of its own" {
     Loops is structurally sound: 8 equations in 2 blocks. The largest has 4 equations.
 
     """
-  expect folded("loops.eqs", model) == Outcome { is_sound: true, report }
+  expect check_text(model, folded, "loops.eqs") == Outcome { is_sound: true, report }
 }
 
 test "equations are alike only if they're differentiated equally often" {
@@ -169,7 +166,8 @@ test "equations are alike only if they're differentiated equally often" {
     Drives is structurally sound: 6 equations in 6 blocks. It needs 4 equations differentiated.
 
     """
-  expect folded("drives.eqs", model, may_reduce: true) == Outcome { is_sound: true, report }
+  options = Options { ..folded, may_reduce: true }
+  expect check_text(model, options, "drives.eqs") == Outcome { is_sound: true, report }
 }
 
 test "each flow of an open connector has its own line" {
@@ -193,7 +191,7 @@ test "each flow of an open connector has its own line" {
     Farm is structurally sound: 12 equations in 12 blocks.
 
     """
-  expect folded("open.eqs", model) == Outcome { is_sound: true, report }
+  expect check_text(model, folded, "open.eqs") == Outcome { is_sound: true, report }
 }
 
 test "a faulty model's equations aren't folded" {
@@ -216,7 +214,7 @@ test "a faulty model's equations aren't folded" {
     Spare can't be solved: it has 3 equations for 1 unknown, with 1 overdetermined part.
 
     """
-  expect folded("spare.eqs", model) == Outcome { is_sound: false, report }
+  expect check_text(model, folded, "spare.eqs") == Outcome { is_sound: false, report }
 }
 
 test "an equation starts a new step if it needs one after the step that it's like" {
@@ -240,7 +238,7 @@ test "an equation starts a new step if it needs one after the step that it's lik
     Top is structurally sound: 9 equations in 9 blocks.
 
     """
-  expect folded("gains.eqs", model) == Outcome { is_sound: true, report }
+  expect check_text(model, folded, "gains.eqs") == Outcome { is_sound: true, report }
 }
 
 test "equations that take turns along a chain are shown turn by turn" {
@@ -273,23 +271,19 @@ test "equations that take turns along a chain are shown turn by turn" {
     Channel is structurally sound: 13 equations in 13 blocks.
 
     """
-  expect folded("channel.eqs", model) == Outcome { is_sound: true, report }
+  expect check_text(model, folded, "channel.eqs") == Outcome { is_sound: true, report }
 }
-
-const parts: Str = embed "../examples/parts.eqs"
-const pack: Str = embed "../examples/pack.eqs"
 
 test "the example pack has 26 lines, and three more for each added cell" {
   added = each(0..4)
-  report = folded("m", parts + pack.replace("n = 3", "n = {3 + added}")).report
-  expect report.count("  from  ") == 26 + 3 * added
+  model = example_parts + example_pack.replace("n = 3", "n = {3 + added}")
+  expect check_text(model, folded).report.count("  from  ") == 26 + 3 * added
 }
 
 // Each line's unknown and the number of others that it counts, in a folded report on this model.
 fn counts_in(model: Str) -> Text {
   pins = `connector Pin { potential v; flow i; } model Load { Pin p; p.v = p.i; }`
-  files = [File { name: "m", bytes: "{model} {pins}".bytes }]
-  report = checker.check(files, "A", is_folded: true).report
+  report = check_text("{model} {pins}", Options { ..folded, model: "A" }).report
   report.lines()
     .filter(line => line.contains("  from  "))
     .map(line => {
@@ -321,7 +315,7 @@ test counts_in {
 
 test "the columns are as wide as what's shown" {
   model = `model A { unknown x[100]; for k in 1:100 { x[k] = 0; } }`
-  expect folded("m", model).report
+  expect check_text(model, folded).report
     .starts_with("1. x[1]  from  x[k] = 0, for k = 1  (m:1)  and 99 more like it\n\n")
 }
 
@@ -430,9 +424,9 @@ data Orders { usual: List<Step>, folded: List<Step>, rest: Text, folded_report: 
 
 fn orders_of(seed: Int, is_tied: Bool) -> Orders? {
   files = draft(seed, 0, is_tied)
-  usual = checker.check(files, "Pack", may_reduce: is_tied)
+  usual = checker.check(files, Options { model: "Pack", may_reduce: is_tied })
   if not usual.is_sound { return none }
-  short = checker.check(files, "Pack", may_reduce: is_tied, is_folded: true)
+  short = checker.check(files, Options { model: "Pack", may_reduce: is_tied, is_folded: true })
   expect short.is_sound
   mentions = mentions_by_wording(drafts.draw(seed, 0, der_chance(is_tied)), is_tied)
   (order, some(rest)) = usual.report.cut_text("\n\n") else panic("a blank line follows the blocks")
@@ -476,9 +470,14 @@ test "a faulty or a brief report is the same with --fold" (
   is_tied: Bool,
 ) {
   files = draft(seed, flaw_count, is_tied)
-  usual = checker.check(files, "Pack", is_brief, may_reduce: is_tied)
+  usual = checker.check(files, Options { model: "Pack", is_brief, may_reduce: is_tied })
   if is_brief or not usual.is_sound {
-    expect checker.check(files, "Pack", is_brief, may_reduce: is_tied, is_folded: true) == usual
+    expect checker.check(files, Options {
+      model: "Pack",
+      is_brief,
+      may_reduce: is_tied,
+      is_folded: true,
+    }) == usual
   }
 }
 
@@ -486,7 +485,11 @@ test "a faulty or a brief report is the same with --fold" (
 test "drafts get every kind of folded line" {
   lines = List
     .filled_by(40, seed => {
-      checker.check(draft(seed, 0, seed % 2 == 0), "Pack", may_reduce: true, is_folded: true).report
+      checker.check(draft(seed, 0, seed % 2 == 0), Options {
+        model: "Pack",
+        may_reduce: true,
+        is_folded: true,
+      }).report
     })
     .flat_map(report => report.lines().map(line => copy line))
     .filter(line => line.ends_with(" more like it"))

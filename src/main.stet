@@ -10,7 +10,7 @@ import ./source { Mistake }
 
 // Checks that a model has an equation for each unknown. It prints the order to solve them in, or
 // the parts that have too many or too few equations.
-data Options {
+data Arguments {
   files: Files,
   model: Text?,  // the model to check, if not the one that no other uses
   brief: Bool,   // don't list equations and unknowns
@@ -20,8 +20,18 @@ data Options {
 
 type Files = List<cli.FileOrDash> where it.size > 0
 
-Options is cli.Cli {
+Arguments is cli.Cli {
   files as "FILE", model as "-m --model NAME", brief as "-b --brief"
+}
+
+fn Arguments.options(self) -> checker.Options {
+  checker.Options {
+    // Names in the source are composed, so this one has to be too.
+    model: @model.map(name => unicode.nfc(name)),
+    is_brief: @brief,
+    may_reduce: @reduce,
+    is_folded: @fold,
+  }
 }
 
 const exit_sound: u8 = 0
@@ -47,16 +57,12 @@ fn report_mistake(mistake: Mistake, files: [checker.File]) -> u8 {
 }
 
 fn main() -> u8 {
-  options = cli.read<Options>("eqcheck") catch e { return cli.report(e) }
-  files = options.files.map(file => read_file(file)) catch e {
+  arguments = cli.read<Arguments>("eqcheck") catch e { return cli.report(e) }
+  files = arguments.files.map(file => read_file(file)) catch e {
     return io.report(exit_bad_input, "eqcheck: {e}")
   }
 
-  // Names in the source are composed, so this one has to be too.
-  model = options.model.map(name => unicode.nfc(name))
-  outcome = checker.check(files, model, options.brief, options.reduce, options.fold) catch e {
-    return report_mistake(e, files)
-  }
+  outcome = checker.check(files, arguments.options()) catch e { return report_mistake(e, files) }
 
   io.write_stdout(outcome.report) catch e {
     if e.reason == :closed { return exit_closed_pipe }

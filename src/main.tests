@@ -1,13 +1,11 @@
 // These tests run the real main on a simulated machine.
 import server/scenarios { CommandResult, run_command, start_command }
-
-const parts: [u8] = embed "../examples/parts.eqs"
-const pack: [u8] = embed "../examples/pack.eqs"
+import ./samples { example_pack, example_parts }
 
 fn with_tool(scene: fn()) {
   scenarios.run(main, autostart: false, () => {
-    scenarios.write_file("parts", parts)
-    scenarios.write_file("pack", pack)
+    scenarios.write_file("parts", example_parts)
+    scenarios.write_file("pack", example_pack)
     scene()
   })
 }

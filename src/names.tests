@@ -1,5 +1,5 @@
 import ./mistakes { mistake_of }
-import ./parser
+import ./samples { library_of }
 
 const parts = """
   function ocv(soc);
@@ -13,7 +13,7 @@ const parts = """
 fn mistake_in(body: Str) -> Text {
   members = "parameter n = 2; unknown x, y[n]; Pin p; Cell c[n]; Module m;"
   text = "model A \{\n{body}\n{members} }{parts}"
-  mistake_of(() => check(Library.new(parser.parse(0, text)))).trim_prefix("2:")
+  mistake_of(() => check(library_of(text))).trim_prefix("2:")
 }
 
 test mistake_in {

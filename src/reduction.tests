@@ -1,11 +1,8 @@
 // What `--reduce` reports.
-import ./checker { File, Outcome }
+import ./checker { File, Options, Outcome }
 import ./drafts { FlawCount }
+import ./samples { check_text, reduced }
 import ./spelling
-
-fn reduced(text: Str, is_brief: Bool = false) -> Outcome {
-  checker.check([File { name: "m", bytes: text.bytes }], none, is_brief, may_reduce: true)
-}
 
 test "a prescribed path is differentiated until it reaches the force" {
   model = """
@@ -29,7 +26,7 @@ test "a prescribed path is differentiated until it reaches the force" {
     Drive is structurally sound: 3 equations in 3 blocks. It needs 2 equations differentiated.
 
     """
-  expect reduced(model) == Outcome { is_sound: true, report }
+  expect check_text(model, reduced) == Outcome { is_sound: true, report }
 }
 
 test "a pendulum needs three of its equations differentiated" {
@@ -49,7 +46,8 @@ test "a pendulum needs three of its equations differentiated" {
     Pendulum is structurally sound: 5 equations in 1 block. The largest has 5 equations. It needs 3 equations differentiated.
 
     """
-  expect reduced(model, is_brief: true) == Outcome { is_sound: true, report }
+  options = Options { ..reduced, is_brief: true }
+  expect check_text(model, options) == Outcome { is_sound: true, report }
 }
 
 test "a component's input is differentiated, but not the model's own, or a branch that's passed over" {
@@ -76,7 +74,7 @@ test "a component's input is differentiated, but not the model's own, or a branc
     Rig is structurally sound: 2 equations in 2 blocks. It needs 1 equation differentiated.
 
     """
-  expect reduced(model) == Outcome { is_sound: true, report }
+  expect check_text(model, reduced) == Outcome { is_sound: true, report }
 }
 
 test "each link of a chain is differentiated once less than the last" {
@@ -102,7 +100,7 @@ test "each link of a chain is differentiated once less than the last" {
     Servo is structurally sound: 4 equations in 4 blocks. It needs 3 equations differentiated.
 
     """
-  expect reduced(model) == Outcome { is_sound: true, report }
+  expect check_text(model, reduced) == Outcome { is_sound: true, report }
 }
 
 test "a real fault is shown in plain names, without the tied states" {
@@ -135,7 +133,7 @@ test "a real fault is shown in plain names, without the tied states" {
     Rig can't be solved: it has 6 equations for 6 unknowns, with 1 overdetermined part and 1 underdetermined part.
 
     """
-  expect reduced(model) == Outcome { is_sound: false, report }
+  expect check_text(model, reduced) == Outcome { is_sound: false, report }
 }
 
 test "a sound model needs nothing differentiated" {
@@ -153,7 +151,7 @@ test "a sound model needs nothing differentiated" {
     Cell is structurally sound: 2 equations in 2 blocks.
 
     """
-  expect reduced(model) == Outcome { is_sound: true, report }
+  expect check_text(model, reduced) == Outcome { is_sound: true, report }
 }
 
 test "cells that share a heat port make one tie for each group, in the order of their names" {
@@ -182,12 +180,13 @@ test "cells that share a heat port make one tie for each group, in the order of 
     Pack is structurally sound: 400,012 equations in 100,006 blocks. The largest has 300,001 equations. It needs 200,004 equations differentiated.
 
     """
-  expect reduced(model, is_brief: true) == Outcome { is_sound: true, report }
+  options = Options { ..reduced, is_brief: true }
+  expect check_text(model, options) == Outcome { is_sound: true, report }
 }
 
 // The first line of each tie, in a model with this body.
 fn ties_in(body: Str) -> Text {
-  lines = reduced("model A \{ {body} }").report.lines()
+  lines = check_text("model A \{ {body} }", reduced).report.lines()
   lines.filter_map(line => line.strip_prefix("Tie at ")).join(" ")
 }
 
@@ -201,9 +200,8 @@ test ties_in {
 }
 
 test "a count has commas, and an order doesn't" {
-  report = reduced("""
-    model A \{ unknown x[1001]; for k in 1:1000 \{ der(x[k]) = x[k + 1]; } x[1] = time; }
-    """).report
+  model = `model A { unknown x[1001]; for k in 1:1000 { der(x[k]) = x[k + 1]; } x[1] = time; }`
+  report = check_text(model, reduced).report
   expect report.starts_with(
     "   1. der(x[1], 1000)   from  x[1] = time, differentiated 1,000 times  (m:1)\n"
   )
@@ -214,14 +212,14 @@ fn tied_draft(seed: Int, flaw_count: FlawCount, order: Int) -> List<File> {
 }
 
 fn reduced_report(files: [File], is_brief: Bool = false) -> Text {
-  checker.check(files, "Pack", is_brief, may_reduce: true).report
+  checker.check(files, Options { model: "Pack", is_brief, may_reduce: true }).report
 }
 
 test "a model that's sound as it is gets the same report" (seed: Int, is_brief: Bool) {
   files = spelling.files(drafts.draw(seed, 0), seed)
-  usual = checker.check(files, "Pack", is_brief)
+  usual = checker.check(files, Options { model: "Pack", is_brief })
   if usual.is_sound {
-    expect checker.check(files, "Pack", is_brief, may_reduce: true) == usual
+    expect checker.check(files, Options { model: "Pack", is_brief, may_reduce: true }) == usual
   }
 }
 
@@ -230,8 +228,9 @@ test "--reduce is suggested just where it makes a faulty model sound" (
   flaw_count: FlawCount,
 ) {
   files = tied_draft(seed, flaw_count, seed)
-  usual = checker.check(files, "Pack", is_brief: true)
-  is_reducible = checker.check(files, "Pack", is_brief: true, may_reduce: true).is_sound
+  usual = checker.check(files, Options { model: "Pack", is_brief: true })
+  is_reducible =
+    checker.check(files, Options { model: "Pack", is_brief: true, may_reduce: true }).is_sound
   expect usual.report.contains("\nTry --reduce.\n") == (is_reducible and not usual.is_sound)
 }
 

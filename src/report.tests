@@ -1,13 +1,12 @@
 // Reads the reports on generated models back, and compares them with a plain expansion of each
 // model. The blocks and parts to expect come from `diagnose`, whose answers are proved.
-import ./checker { File }
+import ./checker { File, Options }
 import ./drafts { FlawCount }
 import ./expansion { Expansion }
 import ./incidence { Incidence }
-import ./library { Library }
 import ./pantelides
-import ./parser
 import ./plain as slow
+import ./samples { check_text, files_of }
 import ./signature { Signature, Times }
 import ./spelling
 
@@ -243,7 +242,7 @@ fn Case.check_faults(self, report: Str, faults: Faults) {
 
 fn check_report(seed: Int, flaw_count: FlawCount) {
   case = Case.new(drafts.draw(seed, flaw_count), seed)
-  outcome = checker.check(case.files, "Pack")
+  outcome = checker.check(case.files, Options { model: "Pack" })
   expected = diagnosis.diagnose(case.system())
   expect outcome.is_sound == (expected is :sound(_))
   match expected {
@@ -265,8 +264,8 @@ test "the report shows the parts that were found and their hints, under the righ
 
 test "a brief report leaves out the lists and nothing else" (seed: Int, flaw_count: FlawCount) {
   files = spelling.files(drafts.draw(seed, flaw_count), seed)
-  full = checker.check(files, "Pack")
-  brief = checker.check(files, "Pack", is_brief: true)
+  full = checker.check(files, Options { model: "Pack" })
+  brief = checker.check(files, Options { model: "Pack", is_brief: true })
   lines = full.report.lines()
   expect brief.is_sound == full.is_sound
   expect brief.report.lines()
@@ -358,7 +357,7 @@ fn Case.expected_ties(self, times: Times, listed: [Text]) -> List<Text> {
 }
 
 fn listed_variables(files: [File]) -> List<Text> {
-  library = Library.new(files.flat_map(file => parser.parse(0, file.bytes)))
+  library = checker.read_library(files)
   flat.flatten(library, "Pack").tree.variables.map(variable => variable.name)
 }
 
@@ -396,7 +395,7 @@ pub fn mentions_by_wording(models: [drafts.Model], may_reduce: Bool) -> Map<Text
 
 fn check_reduced_report(seed: Int, flaw_count: FlawCount) {
   case = Case.new(drafts.draw(seed, flaw_count, drafts.high_der_chance), seed).merged()
-  outcome = checker.check(case.files, "Pack", may_reduce: true)
+  outcome = checker.check(case.files, Options { model: "Pack", may_reduce: true })
   expected = diagnosis.diagnose(case.system())
   expect outcome.is_sound == (expected is :sound(_))
   expect not outcome.report.contains("high index")
@@ -424,34 +423,32 @@ test "a model whose connectors are all its components' isn't told that they're o
   may_reduce: Bool,
 ) {
   files = spelling.files(drafts.draw(seed, flaw_count), seed)
-    + [File { name: "top", bytes: `model Top { Pack pack; unknown x; }`.bytes }]
-  outcome = checker.check(files, "Top", may_reduce: may_reduce)
+    + files_of(`model Top { Pack pack; unknown x; }`, "top")
+  outcome = checker.check(files, Options { model: "Top", may_reduce })
   expect not outcome.is_sound and not outcome.report.contains("count as open")
 }
 
-fn report_on(text: Str) -> Text {
-  checker.check([File { name: "m", bytes: text.bytes }]).report
-}
-
 test "an overdetermined part lists the states in all of its equations, once each" {
-  report = report_on("""
+  model = """
     model A \{
       unknown a, b, c, x;
       der(a) = 1; der(b) = 1; der(c) = 1;
       x = a; x = a + b; x = c;
     }
-    """)
+    """
+  report = check_text(model).report
   expect report.contains("  States, which count as known:\n    a\n    b\n    c\n  Look at")
 }
 
 test "a potential's equation points to where its own connector is first joined" {
-  report = report_on("""
+  model = """
     connector Pin \{ potential v; flow i; } model Load \{ Pin p; p.v = p.i; }
     model A \{ Load a, b, c;
       connect(b.p, a.p);
       connect(a.p, c.p);
       connect(c.p, b.p);
     }
-    """)
+    """
+  report = check_text(model).report
   expect report.contains("a.p.v = b.p.v  (m:3)") and report.contains("a.p.v = c.p.v  (m:4)")
 }

@@ -1,11 +1,11 @@
+import ./checker
 import ./drafts { FlawCount }
 import ./flat
-import ./library { Library }
-import ./parser
+import ./samples { library_of }
 import ./spelling
 
 fn signature_of(body: Str) -> Signature {
-  library = Library.new(parser.parse(0, "model A \{ {body} }"))
+  library = library_of("model A \{ {body} }")
   flat.flatten(library, "A").signature()
 }
 
@@ -26,7 +26,7 @@ test "differentiating an equation raises all that it mentions, and lower orders 
 
 test "with nothing differentiated, the system is the usual one" (seed: Int, flaw_count: FlawCount) {
   files = spelling.files(drafts.draw(seed, flaw_count), seed)
-  library = Library.new(files.flat_map(file => parser.parse(0, file.bytes)))
+  library = checker.read_library(files)
   model = flat.flatten(library, "Pack")
   expect model.signature().differentiated(List.filled(model.equations.size, 0)) == model.incidence()
 }

@@ -1,7 +1,7 @@
 import ./census
 import ./mistakes { mistake_of }
 import ./names
-import ./parser
+import ./samples { library_of }
 
 const parts = """
   connector Pin \{ potential v; flow i; }
@@ -12,7 +12,7 @@ const parts = """
 
 // The variables of a model with this body.
 fn variables(body: Str) -> Text {
-  library = Library.new(parser.parse(0, "model A \{\n{body} }\n{parts}"))
+  library = library_of("model A \{\n{body} }\n{parts}")
   names.check(library)
   census.check(library, library.root("A"))
   expand(library, library.root("A")).variables.map(variable => variable.name).join(" ")
