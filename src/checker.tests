@@ -1,6 +1,6 @@
 import random
 import ./drafts { FlawCount }
-import ./samples { brief, check_text, example_pack, example_parts }
+import ./samples { brief, check_pack, check_text, example_pack, example_parts }
 import ./spelling
 
 fn edited_pack(before: Str, after: Str) -> Text {
@@ -75,24 +75,24 @@ type Edits = List<Edit> where it.size <= 3
 
 const pins: List<Text> = ["c.p", "c.n", "r[1].p", "r[1].n", "r[2].p", "r[2].n", "g.p"]
 
-// A model's equations are kept apart from its declarations, so that edits can leave those alone.
-data Draft { heading: Text, declarations: List<Text>, statements: List<Text> = [] }
+// One definition's source. Its declarations are kept apart, so that edits can leave those alone.
+data Snippet { heading: Text, declarations: List<Text>, statements: List<Text> = [] }
 
-fn circuit() -> List<Draft> {
+fn circuit() -> List<Snippet> {
   [
-    Draft { heading: "connector Pin", declarations: ["potential v;", "flow i;"] },
-    Draft { heading: "model Ground", declarations: ["Pin p;"], statements: ["p.v = 0;"] },
-    Draft {
+    Snippet { heading: "connector Pin", declarations: ["potential v;", "flow i;"] },
+    Snippet { heading: "model Ground", declarations: ["Pin p;"], statements: ["p.v = 0;"] },
+    Snippet {
       heading: "model Resistor",
       declarations: ["Pin p;", "Pin n;", "parameter R;"],
       statements: ["ohm: p.v - n.v = R * p.i;", "p.i + n.i = 0;"],
     },
-    Draft {
+    Snippet {
       heading: "model Cell",
       declarations: ["Pin p;", "Pin n;", "Resistor r;", "Resistor e;", "unknown soc;"],
       statements: ["der(soc) = p.i;", "connect(p, r.p);", "connect(r.n, e.p);", "connect(e.n, n);"],
     },
-    Draft {
+    Snippet {
       heading: "model Circuit",
       declarations: [
         "Cell c;", "Resistor r[n];", "Ground g;", "parameter n = m;", "parameter m = 2;",
@@ -104,32 +104,32 @@ fn circuit() -> List<Draft> {
 // Writes the edited circuit in the order that `seed` gives. It's all on one line, so that the
 // places in a report are the same for every order.
 fn circuit_text(edits: Edits, seed: Int) -> Text {
-  var drafts = circuit(), rng = random.new(seed)
+  var snippets = circuit(), rng = random.new(seed)
   var joins: List<List<Int>> = [[0, 2], [2, 4], [1, 3, 5], [6, 5]]
   for change in edits {
     match change {
       :delete(n) | :repeat(n) => {
-        edit statements = drafts[1 + n % 3].statements
+        edit statements = snippets[1 + n % 3].statements
         if statements.is_empty() { continue }
         at = Int(n) / 3 % statements.size
         if change is :delete(_) { statements.remove(at) } else { statements.push(statements[at]) }
       }
       :join(one, other) => if one != other { joins.push([one, other]) }
-      :fix_voltage(pin) => drafts[4].statements.push("{pins[pin]}.v = 1;")
+      :fix_voltage(pin) => snippets[4].statements.push("{pins[pin]}.v = 1;")
     }
   }
 
   for edit ends in joins {
     rng.shuffle(edit ends)
-    drafts[4].statements.push("connect({ends.map(pin => pins[pin]).join(", ")});")
+    snippets[4].statements.push("connect({ends.map(pin => pins[pin]).join(", ")});")
   }
 
-  rng.shuffle(edit drafts)
+  rng.shuffle(edit snippets)
   var text = ""
-  for draft in drafts {
-    var body = draft.declarations + draft.statements
+  for snippet in snippets {
+    var body = snippet.declarations + snippet.statements
     rng.shuffle(edit body)
-    text.add("{draft.heading} \{ {body.join(" ")} } ")
+    text.add("{snippet.heading} \{ {body.join(" ")} } ")
   }
 
   text
@@ -141,10 +141,6 @@ test "reordering the source never changes the report" (edits: Edits, seed: Int) 
   if edits.is_empty() { expect outcome.is_sound }
 }
 
-fn check_draft(models: [drafts.Model], order: Int) -> Outcome {
-  check(spelling.files(models, order), Options { model: "Pack" })
-}
-
 fn without_places(report: Str) -> List<Text> { report.lines().map(spelling.without_place) }
 
 test "reordering a model's files, loops and connects changes only the places in its report" (
@@ -152,16 +148,15 @@ test "reordering a model's files, loops and connects changes only the places in 
   flaw_count: FlawCount,
   order: Int,
 ) {
-  models = drafts.draw(seed, flaw_count)
-  one = check_draft(models, seed)
-  other = check_draft(models, order)
+  one = check_pack(spelling.draft(seed, flaw_count))
+  other = check_pack(spelling.draft(seed, flaw_count, order: order))
   expect one.is_sound == other.is_sound
   expect without_places(one.report) == without_places(other.report)
 }
 
 // If they didn't, the tests that use them could pass and show little.
 test "drafts get every kind of report" {
-  reports = List.filled_by(40, seed => check_draft(drafts.draw(seed, seed % 5), seed).report)
+  reports = List.filled_by(40, seed => check_pack(spelling.draft(seed, seed % 5)).report)
   for phrase in [
     "structurally sound",
     "Solve these",

@@ -215,11 +215,10 @@ fn draw_model(edit rng: Rng, earlier: [Model], der_chance: F64) -> Model {
 
 pub type FlawCount = Int where 0 <= it <= 4
 
-// With this much `der` in its terms, a draft is usually of high index.
-pub const high_der_chance = 0.4
-
-// With no flaws, a draft is usually sound. Each flaw loses or repeats a statement.
-pub fn draw(seed: Int, flaw_count: FlawCount, der_chance: F64 = 0.01) -> List<Model> {
+// With no flaws, a draft is usually sound. Each flaw loses or repeats a statement. A tied draft has
+// so much `der` in its terms that it's usually of high index.
+pub fn draw(seed: Int, flaw_count: FlawCount, is_tied: Bool = false) -> List<Model> {
+  der_chance = if is_tied { 0.4 } else { 0.01 }
   var rng = random.new(seed), models = List<Model>()
   for _ in model_names { models.push(draw_model(edit rng, models, der_chance)) }
   for _ in 0..flaw_count {

@@ -1,11 +1,11 @@
 // Pads models up to each limit on their size, to show that they're counted exactly.
 import ./census
-import ./checker { File, Options }
+import ./checker { File }
 import ./drafts { FlawCount }
 import ./expansion
 import ./mistakes { mistake_of }
 import ./names
-import ./samples { files_of }
+import ./samples { brief, check_pack, files_of }
 import ./spelling
 
 // The padding adds # to its own count, and leaves the others far below their limits.
@@ -34,9 +34,7 @@ fn census_of(files: [File]) -> Text {
 fn expect_count(files: [File], limit: Limit, count: Int) {
   expect census_of(padded(files, limit, limit.most - count)) == "no mistake"
   over = padded(files, limit, limit.most - count + 1)
-  message = mistake_of(() => {
-    _ = checker.check(over, Options { model: "Pack", is_brief: true })
-  })
+  message = mistake_of(() => { _ = check_pack(over, brief) })
 
   expect message.contains("too large") and message.contains(limit.words)
 }
@@ -142,7 +140,7 @@ test "a runaway loop is refused at once, whatever other mistake is beside it" {
   (before, after) = each(("", ""), (`for i in k:k {`, `}`))
   body = each("{before} {mistake} {after} {runaway}", "{before} {runaway} {after} {mistake}")
   files = pack("Pump c[2]; Pipe own[2]; for k in 1:10^6 \{ {body} }")
-  message = mistake_of(() => { _ = checker.check(files, Options { model: "Pack" }) })
+  message = mistake_of(() => { _ = check_pack(files) })
   expect ["too large", "whole number", "is outside", "to itself"].any(
     words => message.contains(words)
   )

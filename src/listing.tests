@@ -3,7 +3,7 @@ import unicode
 import ./checker { File, Options, Outcome }
 import ./drafts { FlawCount }
 import ./report { mentions_by_wording }
-import ./samples { check_text, example_pack, example_parts, folded }
+import ./samples { check_pack, check_text, example_pack, example_parts, folded }
 import ./spelling
 
 test "an equation is folded across components" {
@@ -411,24 +411,16 @@ fn write_steps(steps: [Step]) -> Text {
   text
 }
 
-fn der_chance(is_tied: Bool) -> F64 {
-  if is_tied { drafts.high_der_chance } else { 0.01 }
-}
-
-fn draft(seed: Int, flaw_count: FlawCount, is_tied: Bool) -> List<File> {
-  spelling.files(drafts.draw(seed, flaw_count, der_chance(is_tied)), seed)
-}
-
 // A sound draft's steps, without `--fold` and with it. `rest` is what follows the usual steps.
 data Orders { usual: List<Step>, folded: List<Step>, rest: Text, folded_report: Text }
 
 fn orders_of(seed: Int, is_tied: Bool) -> Orders? {
-  files = draft(seed, 0, is_tied)
-  usual = checker.check(files, Options { model: "Pack", may_reduce: is_tied })
+  files = spelling.draft(seed, 0, is_tied)
+  usual = check_pack(files, Options { may_reduce: is_tied })
   if not usual.is_sound { return none }
-  short = checker.check(files, Options { model: "Pack", may_reduce: is_tied, is_folded: true })
+  short = check_pack(files, Options { may_reduce: is_tied, is_folded: true })
   expect short.is_sound
-  mentions = mentions_by_wording(drafts.draw(seed, 0, der_chance(is_tied)), is_tied)
+  mentions = mentions_by_wording(drafts.draw(seed, 0, is_tied), is_tied)
   (order, some(rest)) = usual.report.cut_text("\n\n") else panic("a blank line follows the blocks")
   Orders {
     usual: read_steps(files, mentions, order),
@@ -469,28 +461,19 @@ test "a faulty or a brief report is the same with --fold" (
   is_brief: Bool,
   is_tied: Bool,
 ) {
-  files = draft(seed, flaw_count, is_tied)
-  usual = checker.check(files, Options { model: "Pack", is_brief, may_reduce: is_tied })
+  files = spelling.draft(seed, flaw_count, is_tied)
+  options = Options { is_brief, may_reduce: is_tied }
+  usual = check_pack(files, options)
   if is_brief or not usual.is_sound {
-    expect checker.check(files, Options {
-      model: "Pack",
-      is_brief,
-      may_reduce: is_tied,
-      is_folded: true,
-    }) == usual
+    expect check_pack(files, Options { ..options, is_folded: true }) == usual
   }
 }
 
 // If they didn't, the tests that use them could pass and show little.
 test "drafts get every kind of folded line" {
+  options = Options { ..folded, may_reduce: true }
   lines = List
-    .filled_by(40, seed => {
-      checker.check(draft(seed, 0, seed % 2 == 0), Options {
-        model: "Pack",
-        may_reduce: true,
-        is_folded: true,
-      }).report
-    })
+    .filled_by(40, seed => check_pack(spelling.draft(seed, 0, seed % 2 == 0), options).report)
     .flat_map(report => report.lines().map(line => copy line))
     .filter(line => line.ends_with(" more like it"))
   for phrase in [" | ", "connection: ", "unconnected: ", ", for k0 = ", "differentiated"] {

@@ -1,7 +1,7 @@
 // What `--reduce` reports.
-import ./checker { File, Options, Outcome }
+import ./checker { Options, Outcome }
 import ./drafts { FlawCount }
-import ./samples { check_text, reduced }
+import ./samples { brief, check_pack, check_text, reduced }
 import ./spelling
 
 test "a prescribed path is differentiated until it reaches the force" {
@@ -207,19 +207,11 @@ test "a count has commas, and an order doesn't" {
   )
 }
 
-fn tied_draft(seed: Int, flaw_count: FlawCount, order: Int) -> List<File> {
-  spelling.files(drafts.draw(seed, flaw_count, drafts.high_der_chance), order)
-}
-
-fn reduced_report(files: [File], is_brief: Bool = false) -> Text {
-  checker.check(files, Options { model: "Pack", is_brief, may_reduce: true }).report
-}
-
 test "a model that's sound as it is gets the same report" (seed: Int, is_brief: Bool) {
-  files = spelling.files(drafts.draw(seed, 0), seed)
-  usual = checker.check(files, Options { model: "Pack", is_brief })
+  files = spelling.draft(seed, 0)
+  usual = check_pack(files, Options { is_brief })
   if usual.is_sound {
-    expect checker.check(files, Options { model: "Pack", is_brief, may_reduce: true }) == usual
+    expect check_pack(files, Options { is_brief, may_reduce: true }) == usual
   }
 }
 
@@ -227,31 +219,33 @@ test "--reduce is suggested just where it makes a faulty model sound" (
   seed: Int,
   flaw_count: FlawCount,
 ) {
-  files = tied_draft(seed, flaw_count, seed)
-  usual = checker.check(files, Options { model: "Pack", is_brief: true })
-  is_reducible =
-    checker.check(files, Options { model: "Pack", is_brief: true, may_reduce: true }).is_sound
+  files = spelling.draft(seed, flaw_count, is_tied: true)
+  usual = check_pack(files, brief)
+  is_reducible = check_pack(files, Options { is_brief: true, may_reduce: true }).is_sound
   expect usual.report.contains("\nTry --reduce.\n") == (is_reducible and not usual.is_sound)
 }
 
 test "reordering the source changes only the places in a reduced report" (seed: Int, order: Int) {
-  one = reduced_report(tied_draft(seed, 0, seed))
-  other = reduced_report(tied_draft(seed, 0, order))
+  one = check_pack(spelling.draft(seed, 0, is_tied: true), reduced).report
+  other = check_pack(spelling.draft(seed, 0, is_tied: true, order: order), reduced).report
   expect one.lines().map(spelling.without_place) == other.lines().map(spelling.without_place)
 }
 
 test "a brief report keeps each tie's first line and its blank line" (seed: Int) {
-  files = tied_draft(seed, 0, seed)
-  full = reduced_report(files)
+  files = spelling.draft(seed, 0, is_tied: true)
+  full = check_pack(files, reduced).report
   if not full.contains(" is structurally sound: ") { return }
   after_blocks = full.cut_text("\n\n").1 else panic("a blank line follows the blocks")
-  expect reduced_report(files, is_brief: true).lines()
+  expect check_pack(files, Options { ..reduced, is_brief: true }).report.lines()
     == after_blocks.lines().filter(line => not line.starts_with("  "))
 }
 
 // If they didn't, the tests that use them could pass and show little.
 test "tied drafts get every kind of reduced report" {
-  reports = List.filled_by(40, seed => reduced_report(tied_draft(seed, seed % 2, seed)))
+  reports = List.filled_by(
+    40,
+    seed => check_pack(spelling.draft(seed, seed % 2, is_tied: true), reduced).report,
+  )
   for phrase in [
     "differentiated once",
     "differentiated 2 times",

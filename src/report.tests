@@ -6,7 +6,7 @@ import ./expansion { Expansion }
 import ./incidence { Incidence }
 import ./pantelides
 import ./plain as slow
-import ./samples { check_text, files_of }
+import ./samples { brief, check_pack, check_text, files_of, reduced }
 import ./signature { Signature, Times }
 import ./spelling
 
@@ -242,7 +242,7 @@ fn Case.check_faults(self, report: Str, faults: Faults) {
 
 fn check_report(seed: Int, flaw_count: FlawCount) {
   case = Case.new(drafts.draw(seed, flaw_count), seed)
-  outcome = checker.check(case.files, Options { model: "Pack" })
+  outcome = check_pack(case.files)
   expected = diagnosis.diagnose(case.system())
   expect outcome.is_sound == (expected is :sound(_))
   match expected {
@@ -263,12 +263,12 @@ test "the report shows the parts that were found and their hints, under the righ
 }
 
 test "a brief report leaves out the lists and nothing else" (seed: Int, flaw_count: FlawCount) {
-  files = spelling.files(drafts.draw(seed, flaw_count), seed)
-  full = checker.check(files, Options { model: "Pack" })
-  brief = checker.check(files, Options { model: "Pack", is_brief: true })
+  files = spelling.draft(seed, flaw_count)
+  full = check_pack(files)
+  short = check_pack(files, brief)
   lines = full.report.lines()
-  expect brief.is_sound == full.is_sound
-  expect brief.report.lines()
+  expect short.is_sound == full.is_sound
+  expect short.report.lines()
     == if full.is_sound {
       copy lines.last_items(1)
     } else {
@@ -394,8 +394,8 @@ pub fn mentions_by_wording(models: [drafts.Model], may_reduce: Bool) -> Map<Text
 }
 
 fn check_reduced_report(seed: Int, flaw_count: FlawCount) {
-  case = Case.new(drafts.draw(seed, flaw_count, drafts.high_der_chance), seed).merged()
-  outcome = checker.check(case.files, Options { model: "Pack", may_reduce: true })
+  case = Case.new(drafts.draw(seed, flaw_count, is_tied: true), seed).merged()
+  outcome = check_pack(case.files, reduced)
   expected = diagnosis.diagnose(case.system())
   expect outcome.is_sound == (expected is :sound(_))
   expect not outcome.report.contains("high index")
@@ -422,8 +422,7 @@ test "a model whose connectors are all its components' isn't told that they're o
   flaw_count: FlawCount,
   may_reduce: Bool,
 ) {
-  files = spelling.files(drafts.draw(seed, flaw_count), seed)
-    + files_of(`model Top { Pack pack; unknown x; }`, "top")
+  files = spelling.draft(seed, flaw_count) + files_of(`model Top { Pack pack; unknown x; }`, "top")
   outcome = checker.check(files, Options { model: "Top", may_reduce })
   expect not outcome.is_sound and not outcome.report.contains("count as open")
 }

@@ -1,4 +1,4 @@
-// Checks a model whose source is written out in a test.
+// Checks the models that tests write or draw.
 import ./checker { File, Options, Outcome }
 import ./library { Library }
 
@@ -11,6 +11,11 @@ pub fn library_of(text: Str) -> Library { checker.read_library(files_of(text)) }
 
 pub fn check_text(text: Str, options: Options = Options {}, file_name: Str = "m") -> Outcome {
   checker.check(files_of(text, file_name), options)
+}
+
+// Checks the model named Pack, as a draft's last model is.
+pub fn check_pack(files: [File], options: Options = Options {}) -> Outcome {
+  checker.check(files, Options { ..options, model: "Pack" })
 }
 
 pub const brief = Options { is_brief: true }

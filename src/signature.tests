@@ -25,7 +25,7 @@ test "differentiating an equation raises all that it mentions, and lower orders 
 }
 
 test "with nothing differentiated, the system is the usual one" (seed: Int, flaw_count: FlawCount) {
-  files = spelling.files(drafts.draw(seed, flaw_count), seed)
+  files = spelling.draft(seed, flaw_count)
   library = checker.read_library(files)
   model = flat.flatten(library, "Pack")
   expect model.signature().differentiated(List.filled(model.equations.size, 0)) == model.incidence()

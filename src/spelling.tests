@@ -108,6 +108,16 @@ pub fn files(models: [Model], seed: Int) -> List<File> {
   written
 }
 
+// Draws a draft and writes it. The seed chooses the order too, unless `order` does.
+pub fn draft(
+  seed: Int,
+  flaw_count: drafts.FlawCount,
+  is_tied: Bool = false,
+  order: Int? = none,
+) -> List<File> {
+  files(drafts.draw(seed, flaw_count, is_tied), order else seed)
+}
+
 // A line of a report about these files, without the place that it gives.
 pub fn without_place(line: Str) -> Text {
   (before, some(rest)) = line.cut_text(" (file") else return line
