@@ -1,5 +1,6 @@
 import random
 import ./drafts { FlawCount }
+import ./printed { without_places }
 import ./samples { brief, check_pack, check_text, example_pack, example_parts }
 import ./spelling
 
@@ -140,8 +141,6 @@ test "reordering the source never changes the report" (edits: Edits, seed: Int) 
   expect outcome == check_text(circuit_text(edits, seed))
   if edits.is_empty() { expect outcome.is_sound }
 }
-
-fn without_places(report: Str) -> List<Text> { report.lines().map(spelling.without_place) }
 
 test "reordering a model's files, loops and connects changes only the places in its report" (
   seed: Int,

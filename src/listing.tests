@@ -2,6 +2,7 @@
 import unicode
 import ./checker { File, Options, Outcome }
 import ./drafts { FlawCount }
+import ./printed
 import ./report { mentions_by_wording }
 import ./samples { check_pack, check_text, example_pack, example_parts, folded }
 import ./spelling
@@ -327,42 +328,29 @@ data Step { heading: Text? = none, rows: List<Row> = [] }
 // A text that's the same for two of a report's equations just if they're alike. In a draft, each
 // statement has a line of its own, and no two kinds of connector share a member's name.
 fn likeness_of(files: [File], shown: Str) -> Text {
-  (wording, some(rest)) = shown.cut_text("  (file") else panic("it has no place")
+  wording = printed.without_place(shown)
   (text, times) = wording.cut_text(", differentiated ")
-  place = rest.trim_suffix(")")
+  place = printed.read_place(shown)
   title = text.cut(':').0
   if title != "connection" and title != "unconnected" { return "{place} {times else ""}" }
 
   // Its place is in the model that it's made in.
-  [some(file), some(line)] = place.split(':').map(part => part.to_int()) else panic("bad place")
-  above = files[file].bytes.utf8_lossy()
-  model = above.lines()[..line].last_where(each => each.starts_with("model "))
-    else panic("it's in no model")
+  model = place.source_line(files, start: "model ")
   member = text.trim_suffix(" = 0").cut_last('.').1 else panic("it ends with a connector's member")
   "{title} {model} {member} {times else ""}"
 }
 
 fn read_steps(files: [File], mentions: Map<Text, List<Text>>, order: Str) -> List<Step> {
-  var steps = List<Step>()
-  for line in order.lines() {
-    (margin, some(rest)) = line.trim_start().cut(' ') else panic("a line has no margin")
-    if margin != "|" { steps.push(Step {}) }
-    edit step = steps[steps.size - 1]
-    if rest.cut_text("  from  ") is (unknown, some(shown)) {
-      (equation, count) = shown.trim_suffix(" more like it").cut_text("  and ")
-      step.rows.push(Row {
-        unknown: unknown.trim_end(),
-        equation,
-        likeness: likeness_of(files, equation),
-        needs: mentions[spelling.without_place(equation)],
-        others: (count else "0").replace(",", "").to_int() else panic("it's a count"),
-      })
-    } else {
-      step.heading = rest
-    }
-  }
-
-  steps
+  printed.read_order(order.lines()).map(step => Step {
+    heading: step.heading,
+    rows: step.lines.map(line => Row {
+      unknown: line.unknown,
+      equation: line.equation,
+      likeness: likeness_of(files, line.equation),
+      needs: mentions[printed.without_place(line.equation)],
+      others: line.others,
+    }),
+  })
 }
 
 fn merge_steps(blocks: [Step]) -> List<Step> {

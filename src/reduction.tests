@@ -1,6 +1,7 @@
 // What `--reduce` reports.
 import ./checker { Options, Outcome }
 import ./drafts { FlawCount }
+import ./printed
 import ./samples { brief, check_pack, check_text, reduced }
 import ./spelling
 
@@ -228,7 +229,7 @@ test "--reduce is suggested just where it makes a faulty model sound" (
 test "reordering the source changes only the places in a reduced report" (seed: Int, order: Int) {
   one = check_pack(spelling.draft(seed, 0, is_tied: true), reduced).report
   other = check_pack(spelling.draft(seed, 0, is_tied: true, order: order), reduced).report
-  expect one.lines().map(spelling.without_place) == other.lines().map(spelling.without_place)
+  expect printed.without_places(one) == printed.without_places(other)
 }
 
 test "a brief report keeps each tie's first line and its blank line" (seed: Int) {

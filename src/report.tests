@@ -6,6 +6,7 @@ import ./expansion { Expansion }
 import ./incidence { Incidence }
 import ./pantelides
 import ./plain as slow
+import ./printed
 import ./samples { brief, check_pack, check_text, files_of, reduced }
 import ./signature { Signature, Times }
 import ./spelling
@@ -54,19 +55,11 @@ fn Case.system(self) -> Incidence {
   Incidence.new(rows, @unknowns.size)
 }
 
-// The line of the source that a line of the report points to.
-fn Case.source_line(self, shown: Str) -> Text {
-  place = (shown.cut_text("(file").1 else panic("it has no place")).cut(')').0
-  [some(file), some(line)] = place.split(':').map(part => part.to_int()) else panic("bad place")
-  @files[file].bytes.utf8_lossy().lines()[line - 1]
-}
-
 // Finds the equation that's shown, and checks that its place is where it comes from.
 fn Case.read_equation(self, shown: Str) -> Size {
-  row = @wordings.find(spelling.without_place(shown))
-    else panic("there's no such equation: {shown}")
+  row = @wordings.find(printed.without_place(shown)) else panic("there's no such equation: {shown}")
   equation = @plain.equations[row]
-  line = @source_line(shown)
+  line = printed.read_place(shown).source_line(@files)
   match equation.origin {
     :written("") => expect line == "{equation.text};"
     :written(label) => expect line == "{label}: {equation.text};"
@@ -87,52 +80,31 @@ fn first_name(text: Str) -> Text { text[..text.find_in(after_name) else text.siz
 
 fn count_of(count: Int, noun: Str) -> Text { count.with_noun(noun, "{noun}s") }
 
-data ShownBlock { heading: Text? = none, unknowns: List<Text> = [], rows: List<Size> = [] }
-
-fn Case.read_blocks(self, lines: [Str]) -> List<ShownBlock> {
-  var blocks = List<ShownBlock>()
-  for line in lines {
-    (margin, some(rest)) = line.trim_start().cut(' ') else panic("a line has no margin")
-    if margin != "|" {
-      blocks.push(ShownBlock {})
-      expect margin == "{blocks.size}."
-    }
-
-    edit block = blocks[blocks.size - 1]
-    if rest.cut_text("  from  ") is (unknown, some(equation)) {
-      block.unknowns.push(unknown.trim_end())
-      block.rows.push(@read_equation(equation))
-    } else {
-      block.heading = rest
-    }
-  }
-
-  blocks
-}
-
 fn Case.check_solution(self, report: Str, solution: Solution) {
   lines = report.lines()
-  blocks = @read_blocks(lines[..lines.size - 2])
+  blocks = printed.read_order(lines[..lines.size - 2])
 
   // Following the report from the top solves for each unknown once, from what's known by then.
-  var solved = Set<Text>()
+  var solved = Set<Text>(), rows_of = List<List<Size>>()
   for block in blocks {
-    solved.extend(block.unknowns)
-    for at, row in block.rows {
-      expect @mentions[row].has(block.unknowns[at])
-      expect @mentions[row].all(name => solved.has(name))
+    rows = block.lines.map(line => @read_equation(line.equation))
+    solved.extend(block.lines.map(line => line.unknown))
+    for at, line in block.lines {
+      expect line.others == 0 and @mentions[rows[at]].has(line.unknown)
+      expect @mentions[rows[at]].all(name => solved.has(name))
     }
 
-    size = block.rows.size
     expect block.heading
-      == if size == 1 { none } else { "Solve these {size.with_commas()} together:" }
+      == if rows.size == 1 { none } else { "Solve these {rows.size.with_commas()} together:" }
+    rows_of.push(rows)
   }
 
-  expect blocks.flat_map(block => block.unknowns).sorted() == @unknowns.sorted()
-  expect blocks.map(block => @sorted_wordings(block.rows)).sorted()
+  shown_unknowns = blocks.flat_map(block => block.lines).map(line => line.unknown)
+  expect shown_unknowns.sorted() == @unknowns.sorted()
+  expect rows_of.map(rows => @sorted_wordings(rows)).sorted()
     == solution.blocks.map(block => @sorted_wordings(block)).sorted()
 
-  largest = blocks.map(block => block.rows.size).max() else 0
+  largest = blocks.map(block => block.lines.size).max() else 0
   ending = if largest > 1 { " The largest has {count_of(largest, "equation")}." } else { "" }
   totals = "{count_of(@wordings.size, "equation")} in {count_of(blocks.size, "block")}"
   expect lines.last_items(2) == ["", "Pack is structurally sound: {totals}.{ending}"]
@@ -179,8 +151,8 @@ fn Case.read_part(self, paragraph: Str) -> ShownPart {
   var title = "", items = List<Text>()
   for line in lines[1..] {
     if line.strip_prefix("  Look at ") is some(hint) {
-      expect @source_line(line) == "model {hint.cut(' ').0} \{"
-      items.push(@read_hint(spelling.without_place(hint)))
+      expect printed.read_place(line).source_line(@files) == "model {hint.cut(' ').0} \{"
+      items.push(@read_hint(printed.without_place(hint)))
     } else if line.strip_prefix("    ") is some(item) {
       items.push(
         "{title} {if title == "Equations:" { @wordings[@read_equation(item)] } else { item }}"

@@ -117,9 +117,3 @@ pub fn draft(
 ) -> List<File> {
   files(drafts.draw(seed, flaw_count, is_tied), order else seed)
 }
-
-// A line of a report about these files, without the place that it gives.
-pub fn without_place(line: Str) -> Text {
-  (before, some(rest)) = line.cut_text(" (file") else return line
-  "{before.trim_end()}{rest.cut(')').1 else ""}"
-}
