@@ -103,14 +103,14 @@ test "the table holds just the unknowns that each equation mentions" (
     "{model.tree.instances[found.instance].path}: {found.text} {found.counters} {named}"
   })
 
-  plain = expansion.expand(models)
-  plain_mentions = plain.mentions()
-  plain_rows = List.filled_by(plain.equations.size, row => {
-    expected = plain.equations[row]
+  expanded = expansion.expand(models)
+  plain_mentions = expanded.mentions()
+  plain_rows = List.filled_by(expanded.equations.size, row => {
+    expected = expanded.equations[row]
     "{expected.path}: {expected.text} {expected.counters} {plain_mentions[row]}"
   })
 
-  expect unknowns.sorted() == plain.unknowns().sorted()
+  expect unknowns.sorted() == expanded.unknowns().sorted()
   expect rows.sorted() == plain_rows.sorted()
 }
 

@@ -45,11 +45,11 @@ test "a model is too large just if it's over a limit, in any order" (
   order: Int,
 ) {
   models = drafts.draw(seed, flaw_count)
-  plain = expansion.expand(models)
+  expanded = expansion.expand(models)
   files = spelling.files(models, order)
-  expect_count(files, :turns, plain.turns)
-  expect_count(files, :equations, plain.equations.size)
-  expect_count(files, :elements, plain.elements)
+  expect_count(files, :turns, expanded.turns)
+  expect_count(files, :equations, expanded.equations.size)
+  expect_count(files, :elements, expanded.elements)
 }
 
 const parts = """

@@ -1,9 +1,9 @@
 // What `--fold` reports.
-import unicode
-import ./checker { File, Options, Outcome }
+import ./cases { Case }
+import ./checker { Options, Outcome }
 import ./drafts { FlawCount }
-import ./printed
-import ./report { mentions_by_wording }
+import ./plain_folding { Step }
+import ./plain_reduction
 import ./samples { check_pack, check_text, example_pack, example_parts, folded }
 import ./spelling
 
@@ -320,99 +320,24 @@ test "the columns are as wide as what's shown" {
     .starts_with("1. x[1]  from  x[k] = 0, for k = 1  (m:1)  and 99 more like it\n\n")
 }
 
-// A plain version, which folds the text of a report on a draft by the rules in README.md.
-
-data Row { unknown: Text, equation: Text, likeness: Text, needs: List<Text>, others: Int = 0 }
-data Step { heading: Text? = none, rows: List<Row> = [] }
-
-// A text that's the same for two of a report's equations just if they're alike. In a draft, each
-// statement has a line of its own, and no two kinds of connector share a member's name.
-fn likeness_of(files: [File], shown: Str) -> Text {
-  wording = printed.without_place(shown)
-  (text, times) = wording.cut_text(", differentiated ")
-  place = printed.read_place(shown)
-  title = text.cut(':').0
-  if title != "connection" and title != "unconnected" { return "{place} {times else ""}" }
-
-  // Its place is in the model that it's made in.
-  model = place.source_line(files, start: "model ")
-  member = text.trim_suffix(" = 0").cut_last('.').1 else panic("it ends with a connector's member")
-  "{title} {model} {member} {times else ""}"
-}
-
-fn read_steps(files: [File], mentions: Map<Text, List<Text>>, order: Str) -> List<Step> {
-  printed.read_order(order.lines()).map(step => Step {
-    heading: step.heading,
-    rows: step.lines.map(line => Row {
-      unknown: line.unknown,
-      equation: line.equation,
-      likeness: likeness_of(files, line.equation),
-      needs: mentions[printed.without_place(line.equation)],
-      others: line.others,
-    }),
-  })
-}
-
-fn merge_steps(blocks: [Step]) -> List<Step> {
-  var steps = List<Step>()
-  for block in blocks {
-    first = block.rows[0]
-    latest = steps.find_last_where(
-      step => step.heading is none and step.rows[0].likeness == first.likeness
-    )
-    if block.heading is none
-        and latest is some(at)
-        and not steps[at + 1..].any(step => step.rows.any(row => first.needs.has(row.unknown))) {
-      steps[at].rows.push(first)
-    } else {
-      steps.push(block)
-    }
-  }
-
-  steps
-}
-
-fn fold_step(step: Step) -> Step {
-  var rows = List<Row>()
-  for row in step.rows {
-    alike = step.rows.filter(other => other.likeness == row.likeness)
-    if alike[0] == row { rows.push(Row { ..row, others: alike.size - 1 }) }
-  }
-
-  Step { ..step, rows }
-}
-
-fn write_steps(steps: [Step]) -> Text {
-  width = steps.flat_map(step => step.rows).map(row => unicode.display_width(row.unknown)).max()
-  var text = ""
-  for at, step in steps {
-    number = "{at + 1}.".pad_start("{steps.size}.".size)
-    if step.heading is some(heading) { text.add("{number} {heading}\n") }
-    margin = if step.heading is none { number } else { "|".pad_start(number.size) }
-    for row in step.rows {
-      text.add("{margin} {unicode.pad_end(row.unknown, width else 0)}  from  {row.equation}")
-      if row.others > 0 { text.add("  and {row.others.with_commas()} more like it") }
-      text.add("\n")
-    }
-  }
-
-  text
-}
-
 // A sound draft's steps, without `--fold` and with it. `rest` is what follows the usual steps.
 data Orders { usual: List<Step>, folded: List<Step>, rest: Text, folded_report: Text }
 
 fn orders_of(seed: Int, is_tied: Bool) -> Orders? {
-  files = spelling.draft(seed, 0, is_tied)
-  usual = check_pack(files, Options { may_reduce: is_tied })
+  var case = Case.new(drafts.draw(seed, 0, is_tied), seed)
+  usual = check_pack(case.files, Options { may_reduce: is_tied })
   if not usual.is_sound { return none }
-  short = check_pack(files, Options { may_reduce: is_tied, is_folded: true })
+  short = check_pack(case.files, Options { may_reduce: is_tied, is_folded: true })
   expect short.is_sound
-  mentions = mentions_by_wording(drafts.draw(seed, 0, is_tied), is_tied)
+  if is_tied {
+    merged = plain_reduction.merged(case)
+    case = plain_reduction.differentiated(merged, plain_reduction.fewest_times(merged))
+  }
+
   (order, some(rest)) = usual.report.cut_text("\n\n") else panic("a blank line follows the blocks")
   Orders {
-    usual: read_steps(files, mentions, order),
-    folded: read_steps(files, mentions, short.report.cut_text("\n\n").0),
+    usual: plain_folding.read_steps(case, order),
+    folded: plain_folding.read_steps(case, short.report.cut_text("\n\n").0),
     rest,
     folded_report: short.report,
   }
@@ -420,8 +345,7 @@ fn orders_of(seed: Int, is_tied: Bool) -> Orders? {
 
 test "a folded report is the usual one, with its solving order folded" (seed: Int, is_tied: Bool) {
   orders = orders_of(seed, is_tied) else return
-  expect orders.folded_report
-    == "{write_steps(merge_steps(orders.usual).map(fold_step))}\n{orders.rest}"
+  expect orders.folded_report == "{plain_folding.fold(orders.usual)}\n{orders.rest}"
 }
 
 test "a folded order can be solved from top to bottom" (seed: Int, is_tied: Bool) {

@@ -1,64 +1,17 @@
 // Reads the reports on generated models back, and compares them with a plain expansion of each
 // model. The blocks and parts to expect come from `diagnose`, whose answers are proved.
+import ./cases { Case }
 import ./checker { File, Options }
 import ./drafts { FlawCount }
-import ./expansion { Expansion }
-import ./incidence { Incidence }
-import ./pantelides
-import ./plain as slow
+import ./plain_reduction
 import ./printed
 import ./samples { brief, check_pack, check_text, files_of, reduced }
-import ./signature { Signature, Times }
 import ./spelling
-
-// How a report shows an equation, apart from its place.
-fn wording(equation: expansion.Equation) -> Text {
-  title = match equation.origin {
-    :written("") => if equation.path.is_empty() { "" } else { "{equation.path}: " }
-    :written(label) => if equation.path.is_empty() {
-      "{label}: "
-    } else {
-      "{equation.path}.{label}: "
-    }
-    :connection => "connection: "
-    :unconnected => "unconnected: "
-  }
-
-  turn = equation.counters.map(((name, value)) => "{name} = {value}").join(", ")
-  "{title}{equation.text}{if turn.is_empty() { "" } else { ", for {turn}" }}"
-}
-
-// A generated model, and what its report has to say.
-type Case {
-  files: List<File>,
-  plain: Expansion,
-  unknowns: List<Text>,
-  wordings: List<Text>,
-  mentions: List<List<Text>>,
-}
-
-fn Case.new(models: [drafts.Model], seed: Int) -> Case {
-  plain = expansion.expand(models)
-  Case {
-    files: spelling.files(models, seed),
-    unknowns: plain.unknowns(),
-    wordings: plain.equations.map(wording),
-    mentions: plain.mentions(),
-    plain,
-  }
-}
-
-fn Case.system(self) -> Incidence {
-  rows = @mentions.map(
-    names => names.map(name => Size(@unknowns.find(name) else panic("no such unknown")))
-  )
-  Incidence.new(rows, @unknowns.size)
-}
 
 // Finds the equation that's shown, and checks that its place is where it comes from.
 fn Case.read_equation(self, shown: Str) -> Size {
-  row = @wordings.find(printed.without_place(shown)) else panic("there's no such equation: {shown}")
-  equation = @plain.equations[row]
+  row = @row_of(shown)
+  equation = @expanded.equations[row]
   line = printed.read_place(shown).source_line(@files)
   match equation.origin {
     :written("") => expect line == "{equation.text};"
@@ -124,23 +77,23 @@ fn Case.read_hint(self, hint: Str) -> Text {
   (named, rest) = list.trim_suffix(".").cut_text(" and ")
   more = if rest is some(text) { text.cut(' ').0.to_int() else panic("it's a count") } else { 0 }
   paths = named.split_text(", ")
-  expect paths.all(path => blame.starts_with("{@plain.model_of[path]}, "))
+  expect paths.all(path => blame.starts_with("{@expanded.model_of[path]}, "))
   "{blame} {paths.size + more}"
 }
 
 // The models that touch a part, and whose own count is off in the same direction.
 fn Case.expected_hints(self, part: Part, is_over: Bool) -> List<Text> {
-  var touched = Set.of(part.equations.map(row => @plain.equations[row].path))
+  var touched = Set.of(part.equations.map(row => @expanded.equations[row].path))
   for column in part.unknowns {
-    touched.extend([@plain.variables[column].holder, @plain.variables[column].answerable])
+    touched.extend([@expanded.variables[column].holder, @expanded.variables[column].answerable])
   }
 
   var counts = Map<Text, Int>()
   for path in touched {
-    excess = if is_over { @plain.surplus(path) } else { -@plain.surplus(path) }
+    excess = if is_over { @expanded.surplus(path) } else { -@expanded.surplus(path) }
     if excess <= 0 { continue }
     amount = "{count_of(excess, "equation")} too {if is_over { "many" } else { "few" }}"
-    counts.increment("{@plain.model_of[path]}, which has {amount} of its own.")
+    counts.increment("{@expanded.model_of[path]}, which has {amount} of its own.")
   }
 
   counts.map((blame, count) => "{blame} {count}")
@@ -171,7 +124,7 @@ fn Case.expected_part(self, part: Part, is_over: Bool) -> ShownPart {
   var items = part.unknowns.map(column => "Unknowns: {@unknowns[column]}")
     + part.equations.map(row => "Equations: {@wordings[row]}")
     + @expected_hints(part, is_over)
-  for name in part.equations.flat_map(row => @plain.equations[row].values) {
+  for name in part.equations.flat_map(row => @expanded.equations[row].values) {
     if is_over and @unknowns.has("der({name})") {
       items.push_unique("States, which count as known: {name}")
     }
@@ -248,97 +201,17 @@ test "a brief report leaves out the lists and nothing else" (seed: Int, flaw_cou
     }
 }
 
-// The same case with each variable and its derivatives as one unknown, under its plain name.
-fn Case.merged(self) -> Case {
-  names = @plain.variables.map(variable => variable.name)
-  mentions = @plain.equations.map(equation => {
-    names.filter(name => equation.values.has(name) or equation.derivatives.has(name))
-  })
-
-  Case { ..self, unknowns: names, mentions }
-}
-
-// `self` is a merged case, here and below.
-fn Case.signature(self) -> Signature {
-  derivatives = @plain.equations.map(equation => {
-    Set.of(equation.derivatives.filter_map(name => Size.of(try @unknowns.find(name))))
-  })
-
-  Signature { incidence: @system(), derivatives }
-}
-
-fn Case.highest_order(self, times: Times, name: Text) -> Int {
-  var highest = 0
-  for row, equation in @plain.equations {
-    if equation.values.has(name) { highest = max(highest, times[row]) }
-    if equation.derivatives.has(name) { highest = max(highest, times[row] + 1) }
-  }
-
-  highest
-}
-
-fn Case.differentiated(self, times: Times) -> Case {
-  unknowns = @unknowns.map(name => match @highest_order(times, name) {
-    0 => name
-    1 => "der({name})"
-    order => "der({name}, {order})"
-  })
-
-  wordings = List.filled_by(times.size, row => match times[row] {
-    0 => @wordings[row]
-    1 => "{@wordings[row]}, differentiated once"
-    count => "{@wordings[row]}, differentiated {count} times"
-  })
-
-  rows = slow.unknowns_after(@signature(), times)
-  Case {
-    ..self,
-    unknowns,
-    wordings,
-    mentions: rows.map(row => row.map(column => unknowns[column])),
-  }
-}
-
-// Each tie's paragraph. `listed` has the model's variables in the order in which parts list them.
-fn Case.expected_ties(self, times: Times, listed: [Text]) -> List<Text> {
-  var pieces = List<List<Size>>()
-  for row, names in @mentions {
-    if times[row] == 0 { continue }
-    touched =
-      pieces.filter(piece => piece.any(other => @mentions[other].any(name => names.has(name))))
-    pieces.retain(piece => not touched.has(piece))
-    pieces.push(touched.flat_map(piece => piece) + [Size(row)])
-  }
-
-  states = listed.filter(name => @plain.equations.any(equation => equation.derivatives.has(name)))
-  var paragraphs = List<Text>()
-  for state in states {
-    for piece in pieces {
-      variables = Set.of(piece.flat_map(row => @mentions[row])).keys()
-      own = states.filter(name => variables.has(name))
-      expect not own.is_empty()
-      if own[0] != state { continue }
-      free = variables.sum(name => @highest_order(times, name)) - piece.sum(row => times[row])
-      expect 0 <= free < own.size
-      counts = "{count_of(own.size, "state")}, with {count_of(free, "free initial value")}"
-      paragraphs.push("Tie at {state}: {counts}.\n  States:\n    {own.join("\n    ")}")
-    }
-  }
-
-  paragraphs
-}
-
 fn listed_variables(files: [File]) -> List<Text> {
   library = checker.read_library(files)
   flat.flatten(library, "Pack").tree.variables.map(variable => variable.name)
 }
 
 fn Case.check_reduction(self, report: Str) {
-  times = pantelides.times(@signature())
+  times = plain_reduction.fewest_times(self)
   paragraphs = report.split_text("\n\n").list()
   last = paragraphs.size - 1
   expect paragraphs[1..last].map(text => copy text)
-    == @expected_ties(times, listed_variables(@files))
+    == plain_reduction.ties(self, times, listed_variables(@files))
 
   // Apart from its ties and its last sentence, it's the usual report on the differentiated system.
   count = times.count(each => each > 0)
@@ -349,24 +222,13 @@ fn Case.check_reduction(self, report: Str) {
   }
 
   verdict = paragraphs[last].strip_suffix(ending) else panic("the verdict ends wrongly")
-  case = @differentiated(times)
+  case = plain_reduction.differentiated(self, times)
   :sound(solution) = diagnosis.diagnose(case.system()) else panic("it's been reduced")
   case.check_solution("{paragraphs[0]}\n\n{verdict}\n", solution)
 }
 
-// The unknowns that each equation of a sound report mentions, by the equation's wording.
-pub fn mentions_by_wording(models: [drafts.Model], may_reduce: Bool) -> Map<Text, List<Text>> {
-  var case = Case.new(models, 0)
-  if may_reduce {
-    merged = case.merged()
-    case = merged.differentiated(pantelides.times(merged.signature()))
-  }
-
-  Map.of_pairs(List.filled_by(case.wordings.size, row => (case.wordings[row], case.mentions[row])))
-}
-
 fn check_reduced_report(seed: Int, flaw_count: FlawCount) {
-  case = Case.new(drafts.draw(seed, flaw_count, is_tied: true), seed).merged()
+  case = plain_reduction.merged(Case.new(drafts.draw(seed, flaw_count, is_tied: true), seed))
   outcome = check_pack(case.files, reduced)
   expected = diagnosis.diagnose(case.system())
   expect outcome.is_sound == (expected is :sound(_))
