@@ -3,6 +3,7 @@
 # equations come first. This draws grids, and times each against a model of the same size whose
 # equations have nothing to do with each other.
 set -eu
+. "$(dirname "$0")/common.sh"
 
 size=125000
 max_neighbors=6
@@ -12,10 +13,7 @@ max_slowdown=8
 # chooses the neighbors that a point is tied to, how deep each face's equations reach, the labels
 # and the order of the loops. One face may have no equations, or two sets of them.
 draw_grid() {
-  awk -v seed="$1" -v size="$size" -v max_neighbors="$max_neighbors" '
-    # Lehmer generator, since rand() differs from one awk to the next.
-    function below(n) { seed = seed * 48271 % 2147483647; return seed % n }
-
+  awk -v seed="$1" -v size="$size" -v max_neighbors="$max_neighbors" "$awk_below"'
     function element(   axis, text) {
       for (axis = 1; axis <= axes; axis++) text = text (axis > 1 ? ", " : "") at[axis]
       return "T[" text "]"
@@ -62,8 +60,6 @@ draw_grid() {
       print "}"
     }'
 }
-
-now_ms() { echo $(($(date +%s%N) / 1000000)); }
 
 cat > plain.eqs <<END
 model Plain {

@@ -1,6 +1,7 @@
 #!/bin/sh
 # A loop that's usually empty should cost nothing for what it holds, on the turns when it's empty.
 set -eu
+. "$(dirname "$0")/common.sh"
 
 table=$(seq 1 99 | awk '{ printf "if soc[j] < %s then %s else ", $1 / 100, 3 + $1 / 100 }')
 
@@ -36,10 +37,7 @@ max_slowdown=8
 # usually empty. The seed chooses those, and whether that one holds a long equation, many equations
 # or many loops. A connect of the model's own connector may come last in it.
 draw_model() {
-  awk -v seed="$1" -v length_="$2" '
-    # Lehmer generator, since rand() differs from one awk to the next.
-    function below(n) { seed = seed * 48271 % 2147483647; return seed % n }
-
+  awk -v seed="$1" -v length_="$2" "$awk_below"'
     function repeated(text,   all, count) {
       for (count = 0; count < length_; count++) all = all text
       return all
@@ -65,8 +63,6 @@ draw_model() {
       print "model M { unknown x; Pin own; Part part; " (is_sum ? "0 = " body ";" : body) " }"
     }'
 }
-
-now_ms() { echo $(($(date +%s%N) / 1000000)); }
 
 # Each model is timed against a short one of its own shape, so that a busy machine slows both. The
 # added second is for reading the long one.
