@@ -1,7 +1,7 @@
 // Works out which equations are alike, so that a report can fold them into one line.
+import ./basis { Basis }
 import ./equation { Equation, Origin }
 import ./flat { Model }
-import ./signature { Times }
 import ./source { Place }
 import ./tree { Tree }
 
@@ -20,12 +20,12 @@ fn source_of(tree: Tree, equation: Equation) -> Source {
   :generated(equation.origin, model.name.text, connector.name.text, member)
 }
 
-// A number for each equation, which it shares with just those that are alike. `times` says how
-// often each is differentiated.
-pub fn classes(model: Model, times: Times) -> List<Size> {
+// A number for each equation, which it shares with just those that are alike.
+pub fn classes(model: Model, basis: Basis) -> List<Size> {
   var numbers = Map<(Source, Size), Size>(), class_of = List<Size>()
   for at, equation in model.equations {
-    class_of.push(numbers.get_or_insert((source_of(model.tree, equation), times[at]), numbers.size))
+    likeness = (source_of(model.tree, equation), basis.times_differentiated(at))
+    class_of.push(numbers.get_or_insert(likeness, numbers.size))
   }
 
   class_of

@@ -6,27 +6,28 @@ import ./plans
 import ./signature { Signature, Times }
 import ./ties { Tie }
 
-// A faulty system's unknowns each stand for a variable and all of its derivatives.
-pub type Verdict = sound(Reduction) | faulty(Faults)
+// A sound system's solution is that of the differentiated equations. A faulty one's unknowns each
+// stand for a variable and all of its derivatives.
+pub type Verdict = sound(Reduction, Solution) | faulty(Faults)
 
 pub data Reduction {
   times: Times,
   orders: List<Size>,  // at which each variable is solved for
-  solution: Solution,  // of the differentiated system
   ties: List<Tie>,
 }
 
 pub fn reduce(signature: Signature) -> Verdict {
-  claim if result is :sound(found) {
+  claim if result is :sound(found, _) {
     plans.is_fewest(signature, found.times) and signature.are_highest(found.times, found.orders)
   }
 
-  claim if result is :sound(found) { ties.are_ties(signature, found.times, found.ties) }
-  claim if result is :sound(found) and signature.differentiated(found.times) returns system {
-    found.solution.pairs.fits(system)
-      and found.solution.pairs.is_complete()
-      and blocks.is_solving_order(system, found.solution.pairs, found.solution.blocks)
-      and blocks.are_inseparable(system, found.solution.pairs, found.solution.blocks)
+  claim if result is :sound(found, _) { ties.are_ties(signature, found.times, found.ties) }
+  claim if result is :sound(found, solution)
+      and signature.differentiated(found.times) returns system {
+    solution.pairs.fits(system)
+      and solution.pairs.is_complete()
+      and blocks.is_solving_order(system, solution.pairs, solution.blocks)
+      and blocks.are_inseparable(system, solution.pairs, solution.blocks)
   }
 
   // So all that's proved of a faulty system's parts holds for these.
@@ -42,10 +43,6 @@ pub fn reduce(signature: Signature) -> Verdict {
   times = differentiation.fewest(signature, complete)
   :sound(solution) = diagnosis.diagnose(signature.differentiated(times))
     else panic("the differentiated equations can all be paired")
-  :sound(Reduction {
-    times,
-    orders: signature.highest_orders(times),
-    solution,
-    ties: ties.find(signature, times),
-  })
+  orders = signature.highest_orders(times)
+  :sound(Reduction { times, orders, ties: ties.find(signature, times) }, solution)
 }

@@ -1,33 +1,28 @@
 // Words a diagnosis in the author's own names. The verdict comes last, where a terminal leaves it
 // in view.
 import unicode
-import ./diagnosis { Diagnosis, Faults, Solution }
+import ./basis { Basis }
+import ./diagnosis { Faults, Solution }
 import ./flat { Model }
-import ./likeness
 import ./listing { Line }
 import ./parts { Part }
-import ./reduction { Reduction, Verdict }
 import ./source { Place }
-import ./steps
 import ./suspects { Suspect }
 import ./ties { Tie }
 import ./tree
 
 const max_names_in_sentence = 4
 
-// What the diagnosis took each variable's unknown to be.
-type Basis =
-  | as_written               // its derivative if it's a state, and otherwise its value
-  | merged                   // the variable and all of its derivatives, as one
-  | reduced(read Reduction)  // its highest order, once equations have been differentiated
-
-type Report {
+pub type Report {
   model: read Model,
-  basis: Basis,
-  files: [Text],
-  is_brief: Bool,
-  is_folded: Bool,
+  basis: read Basis,
+  files: [Text],   // the names for places
+  is_brief: Bool,  // whether to leave out what's in each part and tie
   text: Text = "",
+}
+
+pub fn Report.new(model: Model, basis: Basis, files: [Text], is_brief: Bool) -> Report {
+  Report { model, basis, files, is_brief }
 }
 
 fn equations(count: Int) -> Text { count.with_noun("equation", "equations") }
@@ -46,13 +41,7 @@ fn Report.place_text(self, place: Place) -> Text { "({@files[place.file]}:{place
 
 fn Report.model_name(self) -> Str { @model.tree.instances[tree.root].template.name.text }
 
-fn Report.unknown_name(self, number: Size) -> Text {
-  match @basis {
-    :as_written => @model.unknown_name(number)
-    :merged => @model.name_at_order(number, 0)
-    :reduced(reduction) => @model.name_at_order(number, reduction.orders[number])
-  }
-}
+fn Report.unknown_name(self, number: Size) -> Text { @basis.unknown_name(@model, number) }
 
 table differentiation_text(count: Size) -> Text {
   0    => ""
@@ -72,20 +61,8 @@ fn Report.equation_text(self, number: Size) -> Text {
 
   var text = if title.is_empty() { equation.text } else { "{title}: {equation.text}" }
   if not equation.counters.is_empty() { text.add(", for {tree.turn_text(equation.counters)}") }
-  if @basis is :reduced(reduction) { text.add(differentiation_text(reduction.times[number])) }
+  text.add(differentiation_text(@basis.times_differentiated(number)))
   "{text}  {@place_text(equation.place)}"
-}
-
-fn Report.shown_lines(self, solution: Solution) -> List<Line> {
-  lines = listing.lines(solution)
-  if not @is_folded { return lines }
-  (system, class_of) = if @basis is :reduced(reduction) {
-    (@model.signature().differentiated(reduction.times), likeness.classes(@model, reduction.times))
-  } else {
-    (@model.incidence(), likeness.classes(@model, List.filled(@model.equations.size, 0)))
-  }
-
-  listing.fold(lines, steps.assign(system, solution, class_of), class_of)
 }
 
 table others_text(count: Size) -> Text {
@@ -93,8 +70,7 @@ table others_text(count: Size) -> Text {
   else => "  and {count.with_commas()} more like it"
 }
 
-fn Report.add_blocks(edit self, solution: Solution) {
-  lines = @shown_lines(solution)
+fn Report.add_order(edit self, solution: Solution, lines: [Line]) {
   steps = lines.chunks_by(line => line.block)
   names = List.filled_by(@model.unknowns.size, unknown => @unknown_name(unknown))
   name_width = lines.map(line => unicode.display_width(names[line.unknown])).max() else 0
@@ -113,7 +89,7 @@ fn Report.add_blocks(edit self, solution: Solution) {
     }
   }
 
-  if not steps.is_empty() { @line("") }
+  @line("")
 }
 
 fn Report.add_tie(edit self, tie: Tie) {
@@ -124,8 +100,9 @@ fn Report.add_tie(edit self, tie: Tie) {
   @line("")
 }
 
-fn Report.add_solution(edit self, solution: Solution) {
-  if not @is_brief { @add_blocks(solution) }
+// The report on a sound model, which shows these lines of its solving order.
+pub fn Report.on_solution(take self, solution: Solution, lines: [Line]) -> Text {
+  if not lines.is_empty() { @add_order(solution, lines) }
   blocks = solution.blocks.size.with_noun("block", "blocks")
   var verdict =
     "{@model_name()} is structurally sound: {equations(@model.equations.size)} in {blocks}."
@@ -139,6 +116,7 @@ fn Report.add_solution(edit self, solution: Solution) {
   }
 
   @line(verdict)
+  @text
 }
 
 fn some_of(names: [Text]) -> Text {
@@ -179,7 +157,8 @@ fn Report.add_part(edit self, part: Part, surplus_of: [Int]) {
   @line("")
 }
 
-fn Report.add_faults(edit self, faults: Faults) {
+// The report on a faulty model.
+pub fn Report.on_faults(take self, faults: Faults) -> Text {
   surplus_of = suspects.surpluses(@model)
   for part in faults.overdetermined { @add_part(part, surplus_of) }
   for part in faults.underdetermined { @add_part(part, surplus_of) }
@@ -210,42 +189,5 @@ fn Report.add_faults(edit self, faults: Faults) {
 
   size = "{equations(@model.equations.size)} for {unknowns(@model.unknowns.size)}"
   @line("{@model_name()} can't be solved: it has {size}, with {counts.join(" and ")}.")
-}
-
-// `files` has the names for places. A brief report lists no equations or unknowns. A folded one
-// has one line for equations that are alike in its solving order.
-pub fn write(
-  model: Model,
-  found: Diagnosis,
-  files: [Text],
-  is_brief: Bool,
-  is_folded: Bool,
-) -> Text {
-  var report = Report { model, basis: :as_written, files, is_brief, is_folded }
-  match found {
-    :sound(solution) => report.add_solution(solution)
-    :faulty(faults) => report.add_faults(faults)
-  }
-
-  report.text
-}
-
-// The same, for a model that isn't sound as it's written.
-pub fn write_reduced(
-  model: Model,
-  verdict: Verdict,
-  files: [Text],
-  is_brief: Bool,
-  is_folded: Bool,
-) -> Text {
-  var report = Report { model, basis: :merged, files, is_brief, is_folded }
-  match verdict {
-    :sound(reduction) => {
-      report.basis = :reduced(reduction)
-      report.add_solution(reduction.solution)
-    }
-    :faulty(faults) => report.add_faults(faults)
-  }
-
-  report.text
+  @text
 }
