@@ -5,6 +5,7 @@ import ./flat { Model }
 import ./library { Library }
 import ./likeness
 import ./listing { Line }
+import ./notes
 import ./parser
 import ./reduction
 import ./report { Report }
@@ -60,6 +61,9 @@ pub fn check(files: [File], options: Options) -> Outcome {
       lines = list_order(model, basis, solution, options)
       Outcome { is_sound: true, report: report.on_solution(solution, lines) }
     }
-    :faulty(faults) => Outcome { is_sound: false, report: report.on_faults(faults) }
+    :faulty(faults) => {
+      found_notes = notes.on_faulty(model, basis)
+      Outcome { is_sound: false, report: report.on_faults(faults, found_notes) }
+    }
   }
 }

@@ -5,6 +5,7 @@ import ./basis { Basis }
 import ./diagnosis { Faults, Solution }
 import ./flat { Model }
 import ./listing { Line }
+import ./notes { Note }
 import ./parts { Part }
 import ./source { Place }
 import ./suspects { Suspect }
@@ -100,9 +101,7 @@ fn Report.add_tie(edit self, tie: Tie) {
   @line("")
 }
 
-// The report on a sound model, which shows these lines of its solving order.
-pub fn Report.on_solution(take self, solution: Solution, lines: [Line]) -> Text {
-  if not lines.is_empty() { @add_order(solution, lines) }
+fn Report.sound_verdict(self, solution: Solution) -> Text {
   blocks = solution.blocks.size.with_noun("block", "blocks")
   var verdict =
     "{@model_name()} is structurally sound: {equations(@model.equations.size)} in {blocks}."
@@ -111,11 +110,20 @@ pub fn Report.on_solution(take self, solution: Solution, lines: [Line]) -> Text 
   }
 
   if @basis is :reduced(reduction) {
-    for tie in reduction.ties { @add_tie(tie) }
     verdict.add(" It needs {equations(reduction.times.count(count => count > 0))} differentiated.")
   }
 
-  @line(verdict)
+  verdict
+}
+
+// The report on a sound model, which shows these lines of its solving order.
+pub fn Report.on_solution(take self, solution: Solution, lines: [Line]) -> Text {
+  if not lines.is_empty() { @add_order(solution, lines) }
+  if @basis is :reduced(reduction) {
+    for tie in reduction.ties { @add_tie(tie) }
+  }
+
+  @line(@sound_verdict(solution))
   @text
 }
 
@@ -157,37 +165,32 @@ fn Report.add_part(edit self, part: Part, surplus_of: [Int]) {
   @line("")
 }
 
+fn Report.note_text(self, note: Note) -> Text {
+  match note {
+    :high_index => """
+      This may be a model of high index, whose equations constrain its states. If so, no equation is
+      missing or spare, but it needs fewer states, or a solver that reduces the index.
+      Try --reduce.
+      """
+    :open_connectors => "{@model_name()}'s own connectors count as open, so a correct component can fail when it's checked alone."
+  }
+}
+
+fn Report.faulty_verdict(self, faults: Faults) -> Text {
+  (over, under) = (faults.overdetermined.size, faults.underdetermined.size)
+  var counts = List<Text>()
+  if over > 0 { counts.push(over.with_noun("overdetermined part")) }
+  if under > 0 { counts.push(under.with_noun("underdetermined part")) }
+  size = "{equations(@model.equations.size)} for {unknowns(@model.unknowns.size)}"
+  "{@model_name()} can't be solved: it has {size}, with {counts.join(" and ")}."
+}
+
 // The report on a faulty model.
-pub fn Report.on_faults(take self, faults: Faults) -> Text {
+pub fn Report.on_faults(take self, faults: Faults, notes: [Note]) -> Text {
   surplus_of = suspects.surpluses(@model)
   for part in faults.overdetermined { @add_part(part, surplus_of) }
   for part in faults.underdetermined { @add_part(part, surplus_of) }
-  if @basis is :as_written and suspects.has_high_index(@model) {
-    @line(
-      "This may be a model of high index, whose equations constrain its states. If so, no equation is"
-    )
-    @line("missing or spare, but it needs fewer states, or a solver that reduces the index.")
-    @line("Try --reduce.\n")
-  }
-
-  instances = @model.tree.instances
-  if instances[tree.root].children.any(child => instances[child].is_connector()) {
-    @line(
-      "{@model_name()}'s own connectors count as open, so a correct component can fail when it's checked alone.\n"
-    )
-  }
-
-  var counts = List<Text>()
-  for (count, word) in [
-    (faults.overdetermined.size, "over"),
-    (faults.underdetermined.size, "under"),
-  ] {
-    if count > 0 {
-      counts.push(count.with_noun("{word}determined part", "{word}determined parts"))
-    }
-  }
-
-  size = "{equations(@model.equations.size)} for {unknowns(@model.unknowns.size)}"
-  @line("{@model_name()} can't be solved: it has {size}, with {counts.join(" and ")}.")
+  for note in notes { @line("{@note_text(note)}\n") }
+  @line(@faulty_verdict(faults))
   @text
 }

@@ -4,7 +4,6 @@
 // just as many equations as the unknowns that it answers for, whatever it's connected to. So one
 // whose own count is off, in the same direction as a part that it touches, is the place to look.
 import ./flat { Model }
-import ./pairing
 import ./parts { Part }
 import ./tree { Tree }
 
@@ -56,11 +55,4 @@ pub fn of(model: Model, surplus_of: [Int], part: Part) -> List<Suspect> {
   }
 
   suspects.values()
-}
-
-// Whether a faulty model only ties its states to each other or to what's given, as two capacitors
-// in parallel do. This is the condition under which Pantelides's index reduction succeeds.
-pub fn has_high_index(model: Model) -> Bool {
-  model.equations.size == model.unknowns.size
-    and pairing.largest(model.incidence(:differentiated)).is_complete()
 }
