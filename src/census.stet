@@ -160,7 +160,7 @@ fn Census.add_connections(edit self, id: Size, copies: Int) {
   statements = instance.template.statements
   find_joined(edit joined, outline, Scope { instance: id }, statements) catch Mistake(_) { return }
   for (position, _) in joined {
-    :instance(connector) = instance.slot(position).first else panic("an end is a connector")
+    :stand_in(connector) = instance.slot(position).elements else panic("an end is a connector")
     @add_side(outline.instances[connector], copies)
   }
 }
@@ -174,7 +174,7 @@ pub fn check(library: Library, model: Template) {
       slot = instance.slot(position)
       count = element_count(slot.sizes)
       elements.add(count, copies_of[id], member.name.place)
-      if slot.first is :instance(child) and count > 0 {
+      if slot.elements is :stand_in(child) {
         copies_of.grow_to(child + 1, 0)
         copies_of[child] += count * copies_of[id]
       }

@@ -6,7 +6,7 @@ import ./tree
 fn value_of(text: Str) -> Text {
   library = library_of("model A \{ parameter p = {text}; }")
   :constant(some(number)) =
-    tree.expand(library, library.root(none)).instances[0].slot(0).first else return "unsettled"
+    tree.expand(library, library.root(none)).instances[0].slot(0).elements else return "unsettled"
   match number {
     :whole(value) => "{value}"
     :fraction(numerator, denominator) => "{numerator}/{denominator}"
