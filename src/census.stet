@@ -41,6 +41,31 @@ fn element_count(sizes: [Int]) -> Int {
   count
 }
 
+// Counts an instance's members, and adds to the copies that its children stand for.
+fn count_members(edit elements: Tally, edit copies_of: List<Int>, id: Size, instance: Instance) {
+  for position, member in instance.template.members {
+    if member.content is :parameter(_) { continue }
+    slot = instance.slot(position)
+    count = element_count(slot.sizes)
+    elements.add(count, copies_of[id], member.name.place)
+    if slot.elements is :stand_in(child) {
+      copies_of.grow_to(child + 1, 0)
+      copies_of[child] += count * copies_of[id]
+    }
+  }
+}
+
+// Counts a model's elements as it's outlined. Returns the outline, and how many copies each of its
+// instances stands for.
+fn count_elements(library: Library, model: Template) -> (Tree, List<Int>) {
+  var elements = Tally { measure: :elements }, copies_of: List<Int> = [1]
+  outline = tree.outline(library, model, (id, instance) => {
+    count_members(edit elements, edit copies_of, id, instance)
+  })
+
+  (outline, copies_of)
+}
+
 type Census {
   outline: read Tree,
   equations: Tally = Tally { measure: :equations },
@@ -119,6 +144,23 @@ fn Census.add_statements(edit self, edit scope: Scope, copies: Int, statements: 
   }
 }
 
+// Counts the equations and turns that are written in an instance's model.
+fn Census.add_written(edit self, id: Size, copies: Int) {
+  outline = @outline
+  var scope = Scope { instance: id }
+  @add_statements(edit scope, copies, outline.instances[id].template.statements)
+}
+
+// The bad range that an expansion would come to first.
+fn Census.first_bad_range(self) -> Mistake? {
+  by_instance = @bad_ranges.group_by(((id, _)) => id)
+  for id in @outline.order {
+    if by_instance.get(id) is some([(_, mistake), ..]) { return mistake }
+  }
+
+  none
+}
+
 // Finds which of an instance's own connectors some statements join. Each is given as a member's
 // position, and an offset in its array.
 fn find_joined(
@@ -167,32 +209,12 @@ fn Census.add_connections(edit self, id: Size, copies: Int) {
 
 // The library's names have to have been checked.
 pub fn check(library: Library, model: Template) {
-  var elements = Tally { measure: :elements }, copies_of: List<Int> = [1]
-  outline = tree.outline(library, model, (id, instance) => {
-    for position, member in instance.template.members {
-      if member.content is :parameter(_) { continue }
-      slot = instance.slot(position)
-      count = element_count(slot.sizes)
-      elements.add(count, copies_of[id], member.name.place)
-      if slot.elements is :stand_in(child) {
-        copies_of.grow_to(child + 1, 0)
-        copies_of[child] += count * copies_of[id]
-      }
-    }
-  })
-
+  (outline, copies_of) = count_elements(library, model)
   var census = Census { outline }
-  for id, instance in outline.instances {
-    var scope = Scope { instance: id }
-    census.add_statements(edit scope, copies_of[id], instance.template.statements)
-  }
+  for id, copies in copies_of { census.add_written(id, copies) }
 
-  // Some turns may not have been counted, so nothing after this may take them. The range that's
-  // named is the first that an expansion would come to.
-  bad_ranges = census.bad_ranges.group_by(((id, _)) => id)
-  for id in outline.order {
-    if bad_ranges.get(id) is some([(_, mistake), ..]) { fail mistake }
-  }
+  // A bad range leaves some turns uncounted, so nothing after this may take them.
+  if census.first_bad_range() is some(mistake) { fail mistake }
 
   // These come last, since finding them takes whole loops, which are now known to end soon.
   for id, copies in copies_of { census.add_connections(id, copies) }
