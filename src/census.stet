@@ -116,12 +116,10 @@ fn Census.add_sums(edit self, edit scope: Scope, copies: Int, expr: Expr) {
       census.add_sums(edit turn, count, term)
     })
   } else {
-    var at: Size = 0
-    while at < expr.operands.size {
-      for operand in @outline.next_live_operands(scope, expr, edit at) {
-        @add_sums(edit scope, copies, operand)
-      }
-    }
+    outline = @outline
+    outline.for_each_live_operand(edit scope, expr, (edit same, operand) => {
+      @add_sums(edit same, copies, operand)
+    })
   }
 }
 
@@ -166,7 +164,7 @@ fn Census.first_bad_range(self) -> Mistake? {
 fn find_joined(
   edit joined: Set<(Size, Int)>,
   outline: Tree,
-  scope: Scope,
+  edit scope: Scope,
   statements: [Statement],
 ) {
   instance = outline.instances[scope.instance]
@@ -179,7 +177,9 @@ fn find_joined(
         joined.add((position, outline.offset(scope, instance.slot(position), own)))
       }
       :repeat(Loop { range, body, joins_own_connector, .. }) => if joins_own_connector {
-        outline.for_each_turn(scope, range, turn => find_joined(edit joined, outline, turn, body))
+        outline.for_each_turn(edit scope, range, (edit turn) => {
+          find_joined(edit joined, outline, edit turn, body)
+        })
       }
     }
   }
@@ -198,9 +198,9 @@ fn Census.add_connections(edit self, id: Size, copies: Int) {
   instance = outline.instances[id]
   if instance.is_connector() { return @add_side(instance, copies) }
 
-  var joined = Set<(Size, Int)>()
+  var joined = Set<(Size, Int)>(), scope = Scope { instance: id }
   statements = instance.template.statements
-  find_joined(edit joined, outline, Scope { instance: id }, statements) catch Mistake(_) { return }
+  find_joined(edit joined, outline, edit scope, statements) catch Mistake(_) { return }
   for (position, _) in joined {
     :stand_in(connector) = instance.slot(position).elements else panic("an end is a connector")
     @add_side(outline.instances[connector], copies)

@@ -125,8 +125,7 @@ fn Parser.primary(edit self) -> Expr {
     @need("for")
     range = @range()
     @need(")")
-    does_vary = survey.sums_vary(term, range.counter.text)
-    return Expr { form: :sum(range, does_vary), operands: [term], place }
+    return survey.sum_of(range, term, place)
   }
 
   if @peek().kind != :name { fail @expected("an expression") }

@@ -59,7 +59,7 @@ fn add_mention(edit mentions: List<Size>, tree: Tree, variable: Size) {
   }
 }
 
-fn add_mentions(edit equation: Equation, tree: Tree, scope: Scope, expr: Expr) {
+fn add_mentions(edit equation: Equation, tree: Tree, edit scope: Scope, expr: Expr) {
   match expr.form {
     :reference(reference) => if tree.resolve(scope, reference) is :variable(id) {
       add_mention(edit equation.values, tree, id)
@@ -69,19 +69,12 @@ fn add_mentions(edit equation: Equation, tree: Tree, scope: Scope, expr: Expr) {
         tree.resolve(scope, reference) else panic("`der` was checked to have a variable")
       add_mention(edit equation.derivatives, tree, id)
     }
-    :sum(range, _) => tree.for_each_turn(
-      scope,
-      range,
-      turn => add_mentions(edit equation, tree, turn, expr.operands[0]),
-    )
-    else => {
-      var at: Size = 0
-      while at < expr.operands.size {
-        for operand in tree.next_live_operands(scope, expr, edit at) {
-          add_mentions(edit equation, tree, scope, operand)
-        }
-      }
-    }
+    :sum(range, _) => tree.for_each_turn(edit scope, range, (edit turn) => {
+      add_mentions(edit equation, tree, edit turn, expr.operands[0])
+    })
+    else => tree.for_each_live_operand(edit scope, expr, (edit same, operand) => {
+      add_mentions(edit equation, tree, edit same, operand)
+    })
   }
 }
 
@@ -101,7 +94,7 @@ fn resolve_ends(tree: Tree, scope: Scope, references: [Reference]) -> List<End> 
   ends
 }
 
-fn Unrolled.add(edit self, tree: Tree, scope: Scope, statements: [Statement]) {
+fn Unrolled.add(edit self, tree: Tree, edit scope: Scope, statements: [Statement]) {
   for statement in statements {
     match statement {
       :equation(written) => {
@@ -114,8 +107,8 @@ fn Unrolled.add(edit self, tree: Tree, scope: Scope, statements: [Statement]) {
           place: written.place,
         }
 
-        add_mentions(edit equation, tree, scope, written.left)
-        add_mentions(edit equation, tree, scope, written.right)
+        add_mentions(edit equation, tree, edit scope, written.left)
+        add_mentions(edit equation, tree, edit scope, written.right)
         @equations.push(equation)
       }
       :connect(references) => {
@@ -125,15 +118,15 @@ fn Unrolled.add(edit self, tree: Tree, scope: Scope, statements: [Statement]) {
         }
       }
       :repeat(Loop { range, body, .. }) =>
-        tree.for_each_turn(scope, range, turn => @add(tree, turn, body))
+        tree.for_each_turn(edit scope, range, (edit turn) => @add(tree, edit turn, body))
     }
   }
 }
 
 // An instance's written equations, and then those for its connections.
 fn equations_of(tree: Tree, instance: Size) -> List<Equation> {
-  var unrolled = Unrolled {}
-  unrolled.add(tree, Scope { instance }, tree.instances[instance].template.statements)
+  var unrolled = Unrolled {}, scope = Scope { instance }
+  unrolled.add(tree, edit scope, tree.instances[instance].template.statements)
 
   // Equations that tie here read the same and mention the same variables, so which of them was
   // written first shows only in their places, and in what each is folded with.

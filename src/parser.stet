@@ -76,8 +76,7 @@ fn Parser.equation(edit self) -> syntax.Equation {
   right = @expression()
   text = @text_since(start)
   @need(";")
-  has_sum = survey.has_sum(left) or survey.has_sum(right)
-  syntax.Equation { label, text, left, right, has_sum, place }
+  survey.equation_of(label, text, left, right, place)
 }
 
 // Only a declaration begins with two names.

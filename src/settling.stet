@@ -24,7 +24,7 @@ fn Tree.value(self, scope: Scope, expr: Expr) -> Number? {
 
       total
     }
-    :choice => @value(scope, expr.operands[try @chosen_branch(scope, expr)])
+    :choice => @value(scope, try @chosen_branch(scope, expr))
     :derivative(_)
       | :sum(_, _)
       | :comparison(_)
@@ -56,7 +56,7 @@ fn Tree.truth(self, scope: Scope, expr: Expr) -> Bool? {
     :inversion(count) => (try @truth(scope, expr.operands[0])) == (count % 2 == 0)
     :conjunction(_) => @joint_truth(scope, expr.operands, decisive: false)
     :disjunction(_) => @joint_truth(scope, expr.operands, decisive: true)
-    :choice => @truth(scope, expr.operands[try @chosen_branch(scope, expr)])
+    :choice => @truth(scope, try @chosen_branch(scope, expr))
     else => not (try @tentative_value(scope, expr)).is_zero()
   }
 }
@@ -73,33 +73,41 @@ fn Tree.joint_truth(self, scope: Scope, sides: [Expr], decisive: Bool) -> Bool? 
   if are_all_settled { not decisive } else { none }
 }
 
-// The position among an `if`'s operands of the branch that's taken, if that's settled.
-fn Tree.chosen_branch(self, scope: Scope, choice: Expr) -> Size? {
-  last = choice.operands.size - 1
-  for at in 0..last by 2 {
-    if try @truth(scope, choice.operands[at]) { return at + 1 }
+// The branch of an `if` that's taken, if that's settled.
+fn Tree.chosen_branch(self, scope: Scope, choice: Expr) -> read Expr? {
+  from choice
+
+  for piece in choice.pieces() {
+    if try @truth(scope, piece.condition) { return piece.branch }
   }
 
-  last
+  choice.last_branch()
 }
 
-// Moves `at` past some of an expression's operands, and returns those that aren't passed over. An
-// `if` is taken a piece at a time, and anything else all at once.
-pub inline fn Tree.next_live_operands(self, scope: Scope, expr: Expr, edit at: Size) -> [Expr] {
-  from expr
+// Calls `visit` with each of an expression's operands that isn't passed over. It's lent the scope,
+// to take the turns of a sum in.
+pub fn Tree.for_each_live_operand(
+  self,
+  edit scope: Scope,
+  expr: Expr,
+  visit: fn(edit Scope, Expr) fails source.Mistake,
+) {
+  match expr.form {
+    :choice => {
+      for piece in expr.pieces() {
+        match @truth(scope, piece.condition) {
+          some(true) => return visit(edit scope, piece.branch)
+          some(false) => {}
+          none => {
+            visit(edit scope, piece.condition)
+            visit(edit scope, piece.branch)
+          }
+        }
+      }
 
-  rest = expr.operands[at..]
-  (live, count) = match expr.form {
-    :choice if rest.size > 1 => match @truth(scope, rest[0]) {
-      some(true) => (rest[1..2], rest.size)
-      some(false) => (rest[..0], 2)
-      none => (rest[..2], 2)
+      visit(edit scope, expr.last_branch())
     }
-    :conjunction(true) | :disjunction(true) if @truth(scope, expr) is not none =>
-      (rest[..0], rest.size)
-    else => (rest, rest.size)
+    :conjunction(true) | :disjunction(true) if @truth(scope, expr) is not none => {}
+    else => for operand in expr.operands { visit(edit scope, operand) }
   }
-
-  at += count
-  live
 }

@@ -1,8 +1,9 @@
 // Finds what the census has to know about each loop and sum. That takes as long as the loop is, so
 // it's done once, as the source is read, and not on each of the turns that come to the loop.
-import ./syntax { Expr, Loop, Range, Statement }
+import ./source { Place }
+import ./syntax { Equation, Expr, Loop, Range, Statement }
 
-pub fn has_sum(expr: Expr) -> Bool { expr.form is :sum(_, _) or expr.operands.any(has_sum) }
+fn has_sum(expr: Expr) -> Bool { expr.form is :sum(_, _) or expr.operands.any(has_sum) }
 
 fn reads(expr: Expr, counter: Str) -> Bool {
   :reference(reference) = expr.form else return expr.operands.any(each => reads(each, counter))
@@ -16,20 +17,22 @@ fn range_reads(range: Range, counter: Str) -> Bool {
 }
 
 // Whether a counter is read by one of an `if`'s conditions that has a sum in it or after it.
-fn pieces_vary(operands: [Expr], counter: Str) -> Bool {
-  last_sum = operands.find_last_where(has_sum) else return false
-  for at in 0..operands.size - 1 by 2 {
-    if at <= last_sum and reads(operands[at], counter) { return true }
+fn pieces_vary(choice: Expr, counter: Str) -> Bool {
+  if not has_sum(choice) { return false }
+  var is_read = false
+  for piece in choice.pieces() {
+    is_read = is_read or reads(piece.condition, counter)
+    if is_read and (has_sum(piece.condition) or has_sum(piece.branch)) { return true }
   }
 
-  false
+  is_read and has_sum(choice.last_branch())
 }
 
 // Whether a counter's value could change how many turns an expression's sums take.
-pub fn sums_vary(expr: Expr, counter: Str) -> Bool {
+fn sums_vary(expr: Expr, counter: Str) -> Bool {
   varies_here = match expr.form {
     :sum(range, _) => range_reads(range, counter)
-    :choice => pieces_vary(expr.operands, counter)
+    :choice => pieces_vary(expr, counter)
     :conjunction(_) | :disjunction(_) => has_sum(expr) and reads(expr, counter)
     else => false
   }
@@ -57,4 +60,19 @@ fn joins_own_connector(statement: Statement) -> Bool {
 pub fn loop_of(take range: Range, take body: List<Statement>) -> Loop {
   does_vary = statements_vary(body, range.counter.text)
   Loop { range, does_vary, joins_own_connector: body.any(joins_own_connector), body }
+}
+
+pub fn sum_of(take range: Range, take term: Expr, place: Place) -> Expr {
+  does_vary = sums_vary(term, range.counter.text)
+  Expr { form: :sum(range, does_vary), operands: [term], place }
+}
+
+pub fn equation_of(
+  take label: Text?,
+  take text: Text,
+  take left: Expr,
+  take right: Expr,
+  place: Place,
+) -> Equation {
+  Equation { has_sum: has_sum(left) or has_sum(right), label, text, left, right, place }
 }

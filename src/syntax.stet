@@ -1,4 +1,7 @@
-// The source as the author wrote it, before any name is looked up.
+// A file's definitions as they're parsed, before any name of the author's is looked up.
+//
+// A field that's marked as *surveyed* isn't something that the author wrote. survey.stet works it
+// out from the rest, and keeps it here so that the census needn't do so on every turn of a loop.
 import ./exact { Number }
 import ./source { Place }
 
@@ -34,12 +37,20 @@ pub type Statement = equation(Equation) | connect(List<Reference>) | repeat(Loop
 pub data Loop {
   range: Range,
   body: List<Statement>,
-  does_vary: Bool,  // whether the counter could change how many turns and equations the body has
-  joins_own_connector: Bool,  // whether a `connect` in the body names one of its model's own
+  // Surveyed: whether the counter could change how many turns and equations the body has.
+  does_vary: Bool,
+  // Surveyed: whether a `connect` in the body names one of its model's own connectors.
+  joins_own_connector: Bool,
 }
 
-// `text` has no comments, and a single space for each gap.
-pub data Equation { label: Text?, text: Text, left: Expr, right: Expr, has_sum: Bool, place: Place }
+pub data Equation {
+  label: Text?,
+  text: Text,  // with no comments, and a single space for each gap
+  left: Expr,
+  right: Expr,
+  place: Place,
+  has_sum: Bool,  // surveyed
+}
 
 // An expression keeps just enough to tell what it mentions, and to work out exact numbers and
 // conditions.
@@ -56,8 +67,35 @@ pub type Form =
   | inversion(Size)  // `not`, written this many times in a row
   | conjunction(is_in_condition: Bool)  // `and`, of two or more operands
   | disjunction(is_in_condition: Bool)  // `or`, likewise
-  | choice  // an `if`, with a condition and a branch for each piece, and then its last `else`
-  | sum(Range, does_vary: Bool)  // see `Loop`
+  | choice  // an `if`, whose operands are read by `pieces` and `last_branch`
+  | sum(Range, does_vary: Bool)  // `does_vary` is surveyed, as a loop's is
+
+// One `if … then …` in a chain of them.
+pub data Piece { condition: read Expr, branch: read Expr }
+
+// An `if`'s operands are a condition and a branch for each piece, and then its last `else`.
+pub type Pieces { rest: [Expr] }
+
+pub Pieces is Iterator {
+  fn next(edit self) -> Piece? {
+    [condition, branch, ..] = @rest else return none
+    @rest = @rest[2..]
+    Piece { condition, branch }
+  }
+}
+
+pub fn Expr.pieces(self) -> Pieces {
+  require @form is :choice
+
+  Pieces { rest: @operands }
+}
+
+// The branch that's taken if no piece's condition holds.
+pub fn Expr.last_branch(self) -> read Expr {
+  require @form is :choice
+
+  @operands[@operands.size - 1]
+}
 
 pub table Operator | symbol: Str {
   add              | "+"

@@ -66,15 +66,22 @@ pub fn Tree.bounds(self, scope: Scope, range: Range) -> (Int, Int) {
   (@whole_value(scope, range.first), @whole_value(scope, range.last))
 }
 
-// Calls `visit` for each turn of a loop.
-pub fn Tree.for_each_turn(self, scope: Scope, range: Range, visit: fn(Scope) fails source.Mistake) {
+// Calls `visit` for each turn of a loop, with its counter added to the scope for that long.
+pub fn Tree.for_each_turn(
+  self,
+  edit scope: Scope,
+  range: Range,
+  visit: fn(edit Scope) fails source.Mistake,
+) {
   (first, last) = @bounds(scope, range)
-  var inner = copy scope
-  inner.counters.push((range.counter.text, 0))
+  depth = scope.counters.size
+  scope.counters.push((range.counter.text, 0))
   for value in first..=last {
-    inner.counters[scope.counters.size].1 = value
-    visit(inner)
+    scope.counters[depth].1 = value
+    visit(edit scope)
   }
+
+  scope.counters.truncate(depth)
 }
 
 // How many elements of an array come before the one that a segment names.
