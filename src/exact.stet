@@ -1,7 +1,6 @@
 // Arithmetic with no rounding, for conditions and parameters. A result is none if it has a division
 // by zero, or a numerator or a denominator that doesn't fit in an Int.
-import ./syntax { Operator, Relation }
-import ./whole
+import ./syntax { BuiltIn, Operator, Relation }
 
 type Denominator = Int where it > 0
 
@@ -53,6 +52,24 @@ fn fraction(numerator: i128, denominator: i128) -> Number? {
   :fraction(try Int.of(top / common), try Int.of(bottom / common))
 }
 
+// This divides as Ints, which is much quicker than finding a fraction's lowest terms.
+inline fn whole_quotient(numerator: i128, denominator: i128) -> Int? {
+  (top, bottom) = (try Int.of(numerator), try Int.of(denominator))
+  quotient = try top.checked_div(bottom)
+  if top % bottom == 0 { quotient } else { none }
+}
+
+// The result of a step, which is whole if its operands were and it has no fractional part.
+inline fn step_result(numerator: i128, denominator: i128, are_operands_whole: Bool) -> Number? {
+  claim if result is some(number) { number.equals(numerator, denominator) }
+
+  if are_operands_whole and whole_quotient(numerator, denominator) is some(number) {
+    return :whole(number)
+  }
+
+  fraction(numerator, denominator)
+}
+
 // Reads a number token, such as `12`, `0.5` or `2e-3`.
 pub fn parse(text: Str) -> Number? {
   if text.to_int() is some(number) { return :whole(number) }
@@ -71,6 +88,7 @@ pub fn parse(text: Str) -> Number? {
   fraction(numerator, denominator)
 }
 
+// A negative power is never whole, since it goes by way of a fraction.
 fn power(base: Number, exponent: Int) -> Number? {
   if exponent < 0 {
     // One factor is kept apart, since the lowest Int can't be negated.
@@ -78,10 +96,24 @@ fn power(base: Number, exponent: Int) -> Number? {
     return apply(try power(inverse, -(exponent + 1)), :multiply, inverse)
   }
 
-  fraction(try base.numerator().checked_pow(exponent), try base.denominator().checked_pow(exponent))
+  numerator = try base.numerator().checked_pow(exponent)
+  step_result(numerator, try base.denominator().checked_pow(exponent), base is :whole(_))
 }
 
-pub fn apply(left: Number, operator: Operator, right: Number) -> Number? {
+inline fn combine(left: Number, operator: Operator, right: Number) -> Number? {
+  (a, b) = (i128(left.numerator()), i128(left.denominator()))
+  (c, d) = (i128(right.numerator()), i128(right.denominator()))
+  are_whole = left is :whole(_) and right is :whole(_)
+  match operator {
+    :add => step_result(a * d + c * b, b * d, are_whole)
+    :subtract => step_result(a * d - c * b, b * d, are_whole)
+    :multiply => step_result(a * c, b * d, are_whole)
+    :divide => step_result(a * d, b * c, are_whole)
+    :power => power(left, try right.as_whole())
+  }
+}
+
+pub inline fn apply(left: Number, operator: Operator, right: Number) -> Number? {
   // Nothing is rounded.
   claim if result is some(number) {
     (a, b, c, d) = (left.numerator(), left.denominator(), right.numerator(), right.denominator())
@@ -94,34 +126,24 @@ pub fn apply(left: Number, operator: Operator, right: Number) -> Number? {
     }
   }
 
-  if (left, right) is (:whole(a), :whole(b)) and whole.apply(a, operator, b) is some(number) {
-    return :whole(number)
-  }
-
-  (a, b) = (i128(left.numerator()), i128(left.denominator()))
-  (c, d) = (i128(right.numerator()), i128(right.denominator()))
-  match operator {
-    :add => fraction(a * d + c * b, b * d)
-    :subtract => fraction(a * d - c * b, b * d)
-    :multiply => fraction(a * c, b * d)
-    :divide => fraction(a * d, b * c)
-    :power => power(left, try right.as_whole())
-  }
+  // Both calls do the same. The first is compiled for denominators of 1, so that indexes are quick.
+  if (left, right) is (:whole(a), :whole(b)) { return combine(:whole(a), operator, :whole(b)) }
+  combine(left, operator, right)
 }
 
-pub fn call(function: Str, arguments: [Number]) -> Number? {
-  if arguments.all(argument => argument is :whole(_)) {
-    return :whole(try whole.call(function, arguments.map(argument => argument.numerator())))
+// `div` rounds down, and `mod` has the sign of its divisor, so `mod(-1, n)` wraps around a ring.
+pub fn call(function: BuiltIn, arguments: [Number]) -> Number? {
+  are_whole = arguments.all(argument => argument is :whole(_))
+  match (function, arguments) {
+    (:abs, [a]) => step_result(i128(a.numerator()).abs(), a.denominator(), are_whole)
+    (:min | :max, [a, b]) => {
+      chosen = if compare(a, :less, b) == (function == :min) { a } else { b }
+      if are_whole { chosen } else { :fraction(chosen.numerator(), chosen.denominator()) }
+    }
+    (:div, [:whole(a), :whole(b)]) if a.checked_div(b) is not none => :whole(a.floor_div(b))
+    (:mod, [:whole(a), :whole(b)]) if a.checked_div(b) is not none => :whole(a.floor_mod(b))
+    else => none
   }
-
-  chosen = match (function, arguments) {
-    ("abs", [a]) => return fraction(i128(a.numerator()).abs(), a.denominator())
-    ("min", [a, b]) => if compare(a, :less, b) { a } else { b }
-    ("max", [a, b]) => if compare(a, :less, b) { b } else { a }
-    else => return none
-  }
-
-  :fraction(chosen.numerator(), chosen.denominator())
 }
 
 pub fn compare(left: Number, relation: Relation, right: Number) -> Bool {

@@ -45,6 +45,7 @@ test value_of {
 
   "(-2 / 3) ^ -3"            => "-27/8"
   "0.0 ^ 0"                  => "1/1"
+  "1 ^ -1"                   => "1/1"
   "0 ^ -1"                   => "unsettled"
   "(-1) ^ (-2^62 * 2)"       => "1/1"
   "0.5 ^ 10^18"              => "unsettled"
@@ -64,4 +65,36 @@ test value_of {
   "pi > 3"                   => "unsettled"
   "0 < 1 < 2"                => "unsettled"
   "(1 < 2) + 1"              => "unsettled"
+}
+
+// The result of a step on whole numbers, if it's whole too.
+fn whole_apply(left: Int, operator: Operator, right: Int) -> Int? {
+  apply(:whole(left), operator, :whole(right))?.as_whole()
+}
+
+test whole_apply {
+  6, :divide, -3               => -2
+  7, :divide, 2                => none
+  1, :divide, 0                => none
+  Int.min_value(), :divide, -1 => none
+  2, :power, 10                => 1024
+  2, :power, -1                => none
+  10, :power, 23               => none
+  Int.max_value(), :add, 1     => none
+}
+
+fn whole_call(function: BuiltIn, arguments: [Int]) -> Int? {
+  call(function, arguments.map(argument => Number.whole(argument)))?.as_whole()
+}
+
+test whole_call {
+  :div, [1, 0]            => none
+  :div, [-7, 2]           => -4
+  :mod, [-1, 4]           => 3
+  :mod, [1, 0]            => none
+  :abs, [-3]              => 3
+  :abs, [Int.min_value()] => none
+  :min, [2, 3]            => 2
+  :max, [2, 3]            => 3
+  :sqrt, [4]              => none
 }

@@ -131,7 +131,13 @@ fn Parser.primary(edit self) -> Expr {
   if @peek().kind != :name { fail @expected("an expression") }
   if @peek(1).text != "(" { return Expr { form: :reference(@reference()), place } }
   function = @name()
-  Expr { form: :call(function.text), operands: @expressions_between("(", ")"), place }
+  form: syntax.Form = if syntax.BuiltIn.from_name(function.text) is some(built_in) {
+    :built_in(built_in)
+  } else {
+    :call(function.text)
+  }
+
+  Expr { form, operands: @expressions_between("(", ")"), place }
 }
 
 // An `if` straight after `else` is another piece of the same expression, so it isn't nesting.

@@ -4,7 +4,7 @@
 // is how the order of the source is kept from reaching the report.
 import graph
 import ./source { Mistake }
-import ./syntax { Definition, Expr, Kind, Member, Name, Statement }
+import ./syntax { BuiltIn, Definition, Expr, Kind, Member, Name, Statement }
 
 // A definition whose members can be looked up.
 pub data Template {
@@ -17,14 +17,6 @@ pub data Template {
 }
 
 pub type Library { pub readonly templates: Map<Text, Template> }
-
-table built_in_arity(function: Str) -> Size? {
-  "abs" or "sign" or "sqrt" or "exp" or "log" or "log10" => 1
-  "sin" or "cos" or "tan" or "asin" or "acos" or "atan" => 1
-  "sinh" or "cosh" or "tanh" or "asinh" or "acosh" or "atanh" => 1
-  "min" or "max" or "div" or "mod" or "atan2" => 2
-  else                                        => none
-}
 
 // A definition with one of these names could never be used.
 const special_words: List<Text> = [
@@ -73,7 +65,7 @@ fn order_parameters(members: [Member], positions: Map<Text, Size>) -> List<Size>
 
 fn Template.new(take definition: Definition) -> Template {
   name = definition.name
-  if special_words.has(name.text) or built_in_arity(name.text) is not none {
+  if special_words.has(name.text) or BuiltIn.from_name(name.text) is not none {
     fail name.place.mistake("`{name.text}` is built in, so it can't be defined")
   }
 
@@ -111,13 +103,9 @@ pub fn Library.template(self, name: Name) -> read Template {
   template
 }
 
-// How many arguments a function takes, or none if there's no such function.
+// How many arguments a declared function takes, or none if there's no such function.
 pub fn Library.arity(self, function: Str) -> Size? {
-  if @templates.get(function)?.kind is some(:function(arity)) {
-    arity
-  } else {
-    built_in_arity(function)
-  }
+  if @templates.get(function)?.kind is some(:function(arity)) { arity } else { none }
 }
 
 // Each pair names a model, and a model or a connector that it holds.

@@ -89,6 +89,12 @@ fn Scope.push_range(edit self, range: Range) {
   @counters.push(counter.text)
 }
 
+fn check_arguments(call: Expr, function: Str, arity: Size) {
+  if call.operands.size != arity {
+    fail call.place.mistake("`{function}` takes {arity.with_noun("argument", "arguments")}")
+  }
+}
+
 fn Scope.check_expr(edit self, expr: Expr, context: Context) {
   match expr.form {
     :reference(reference) => @check_use(reference, context)
@@ -99,10 +105,9 @@ fn Scope.check_expr(edit self, expr: Expr, context: Context) {
     :call(function) => {
       arity = @library.arity(function)
         else fail expr.place.mistake("there's no function named `{function}`")
-      if expr.operands.size != arity {
-        fail expr.place.mistake("`{function}` takes {arity.with_noun("argument", "arguments")}")
-      }
+      check_arguments(expr, function, arity)
     }
+    :built_in(function) => check_arguments(expr, function.name, function.arity)
     :sum(range, _) => {
       if context != :equation {
         fail expr.place.mistake("`sum` can't be used in a declaration, an index or a range")

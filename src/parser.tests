@@ -18,6 +18,7 @@ fn show(expr: Expr) -> Text {
     :reference(reference) => show_reference(reference)
     :derivative(reference) => "{show_reference(reference)}'"
     :call(function) => "{function}({listed})"
+    :built_in(function) => "{function.name}({listed})"
     :negation => "(-{listed})"
     :arithmetic(operators) => {
       var text = "({operands[0]}"

@@ -10,10 +10,11 @@ fn Tree.value(self, scope: Scope, expr: Expr) -> Number? {
     } else {
       none
     }
-    :call(function) => {
-      var arguments = List<Number>()
-      for operand in expr.operands { arguments.push(try @value(scope, operand)) }
-      exact.call(function, arguments)
+    :built_in(function) => exact.call(function, try @arguments(scope, expr))
+    :call(_) => {
+      // It has no value, but its arguments can still hold a mistake.
+      _ = @arguments(scope, expr)
+      none
     }
     :negation => exact.apply(:whole(0), :subtract, try @value(scope, expr.operands[0]))
     :arithmetic(operators) => {
@@ -32,6 +33,12 @@ fn Tree.value(self, scope: Scope, expr: Expr) -> Number? {
       | :conjunction(_)
       | :disjunction(_) => none
   }
+}
+
+fn Tree.arguments(self, scope: Scope, call: Expr) -> List<Number>? {
+  var values = List<Number>()
+  for operand in call.operands { values.push(try @value(scope, operand)) }
+  values
 }
 
 // A parameter can also hold a settled condition, as 1 or 0.

@@ -60,7 +60,8 @@ pub type Form =
   | number(Number?)  // its value, unless that's too large to hold
   | reference(Reference)
   | derivative(Reference)
-  | call(Text)
+  | call(Text)         // of a function that the author declares
+  | built_in(BuiltIn)  // a call of one that's built in
   | negation
   | arithmetic(List<Operator>)  // applied from the left, with one between each two operands
   | comparison(List<Relation>)  // with several relations, it's a chain such as `0 < k < 3`
@@ -112,6 +113,32 @@ pub table Relation | symbol: Str {
   at_least         | ">="
   equal            | "=="
   unequal          | "!="
+}
+
+pub table BuiltIn | arity: Size {
+  abs             | 1
+  sign            | 1
+  sqrt            | 1
+  exp             | 1
+  log             | 1
+  log10           | 1
+  sin             | 1
+  cos             | 1
+  tan             | 1
+  asin            | 1
+  acos            | 1
+  atan            | 1
+  sinh            | 1
+  cosh            | 1
+  tanh            | 1
+  asinh           | 1
+  acosh           | 1
+  atanh           | 1
+  min             | 2
+  max             | 2
+  div             | 2
+  mod             | 2
+  atan2           | 2
 }
 
 // A path such as `cell[k + 1].p.v`.

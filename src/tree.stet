@@ -112,12 +112,7 @@ fn Tree.element(self, scope: Scope, slot: Slot, segment: Segment) -> Target {
   }
 }
 
-pub fn Tree.resolve(self, scope: Scope, reference: Reference) -> Target {
-  // A counter can't have a member's name, and is quicker to find.
-  for (name, value) in scope.counters {
-    if name == reference.segments[0].name.text { return :constant(:whole(value)) }
-  }
-
+fn Tree.resolve_member(self, scope: Scope, reference: Reference) -> Target {
   var target = Target.instance(scope.instance)
   for segment in reference.segments {
     :instance(holder) = target else panic("only an instance has members")
@@ -129,6 +124,16 @@ pub fn Tree.resolve(self, scope: Scope, reference: Reference) -> Target {
   }
 
   target
+}
+
+// This is inline because an index reads its counters on every turn.
+pub inline fn Tree.resolve(self, scope: Scope, reference: Reference) -> Target {
+  // A counter can't have a member's name, and is quicker to find.
+  for (name, value) in scope.counters {
+    if name == reference.segments[0].name.text { return :constant(:whole(value)) }
+  }
+
+  @resolve_member(scope, reference)
 }
 
 // A member, which is given by its position in the template.
