@@ -1,36 +1,33 @@
-// Works out which rows in excess belong in the same part.
+// Works out which marked rows belong in the same part.
 import graph
-import ./excess
 import ./incidence { Incidence }
 import ./pieces { Side }
 
-// Whether every row in excess is on the same side as the columns that it mentions.
-pub spec fn cuts_no_row(system: Incidence, distances: [Size?], side: Side) -> Bool {
-  distances.size == system.rows.size and every row in 0..distances.size {
-    if distances[row] is not none {
+// Whether every marked row is on the same side as the columns that it mentions.
+pub spec fn cuts_no_row(system: Incidence, is_marked: [Bool], side: Side) -> Bool {
+  is_marked.size == system.rows.size and every row in 0..is_marked.size {
+    if is_marked[row] {
       every column in system.rows[row] { side.equations.has(row) == side.unknowns.has(column) }
     }
   }
 }
 
-// The sets of rows that are linked, and for each column, the first row in excess that mentions it.
+// The sets of rows that are linked, and for each column, the first marked row that mentions it.
 data Links { sets: graph.UnionFind, first_row: List<Size?> }
 
 // Whether the rows before `end` have been linked, and nothing has been linked without a reason.
-spec fn Links.cover(self, system: Incidence, distances: [Size?], end: Int) -> Bool {
-  end <= distances.size == system.rows.size
+spec fn Links.cover(self, system: Incidence, is_marked: [Bool], end: Int) -> Bool {
+  end <= is_marked.size == system.rows.size
     and @first_row.size == system.column_count
     and every column in 0..system.column_count {
-      if @first_row[column] is some(first) {
-        system.mentions(first, column) and distances[first] is not none
-      }
+      if @first_row[column] is some(first) { system.mentions(first, column) and is_marked[first] }
     }
     and every row in 0..end {
-      distances[row] is none or every column in system.rows[row] { @has_linked(row, column) }
+      not is_marked[row] or every column in system.rows[row] { @has_linked(row, column) }
     }
     and every side: Side {
-      if cuts_no_row(system, distances, side) {
-        every row in 0..distances.size {
+      if cuts_no_row(system, is_marked, side) {
+        every row in 0..is_marked.size {
           side.equations.has(@sets.smallest_in_set(row)) == side.equations.has(row)
         }
       }
@@ -42,20 +39,20 @@ spec fn Links.has_linked(self, row: Int, column: Int) -> Bool {
     and @sets.smallest_in_set(first) == @sets.smallest_in_set(row)
 }
 
-// Rows in excess are linked if they share a column, directly or through others.
-fn link(system: Incidence, distances: excess.Distances) -> Links {
-  proved require distances.size == system.rows.size
-  claim result.cover(system, distances, distances.size)
+// Marked rows are linked if they share a column, directly or through others.
+fn link(system: Incidence, is_marked: [Bool]) -> Links {
+  proved require is_marked.size == system.rows.size
+  claim result.cover(system, is_marked, is_marked.size)
 
   var links = Links {
     sets: graph.UnionFind.new(),
     first_row: List.filled(system.column_count, none),
   }
 
-  for row, distance in distances {
-    if distance is none { continue }
+  for row in 0..is_marked.size {
+    if not is_marked[row] { continue }
     for at, column in system.rows[row] {
-      invariant links.cover(system, distances, row)
+      invariant links.cover(system, is_marked, row)
       invariant every done in 0..at { links.has_linked(row, system.rows[row][done]) }
 
       if links.first_row[column] is some(first) {
@@ -72,25 +69,25 @@ fn link(system: Incidence, distances: excess.Distances) -> Links {
 // Which part each row and column is in, if any.
 pub data Numbering { part_count: Size, of_row: List<Size?>, of_column: List<Size?> }
 
-// Whether the rows in excess and their columns are numbered, alike just where they're linked.
-pub spec fn Numbering.fits(self, system: Incidence, distances: [Size?]) -> Bool {
-  @of_row.size == distances.size == system.rows.size
+// Whether the marked rows and their columns are numbered, alike just where they're linked.
+pub spec fn Numbering.fits(self, system: Incidence, is_marked: [Bool]) -> Bool {
+  @of_row.size == is_marked.size == system.rows.size
     and @of_column.size == system.column_count
-    and every row in 0..distances.size { (@of_row[row] is none) == (distances[row] is none) }
+    and every row in 0..is_marked.size { (@of_row[row] is not none) == is_marked[row] }
     and every part in 0..@part_count { @of_row.has(part) }
-    and every row in 0..distances.size {
+    and every row in 0..is_marked.size {
       @of_row[row] is none
         or every column in system.rows[row] { @of_column[column] == @of_row[row] }
     }
     and every column in 0..system.column_count {
-      @of_column[column] is none or any row in 0..distances.size {
+      @of_column[column] is none or any row in 0..is_marked.size {
         @of_row[row] == @of_column[column] and system.mentions(row, column)
       }
     }
     and every side: Side {
-      if cuts_no_row(system, distances, side) {
-        every row in 0..distances.size {
-          every other in 0..distances.size {
+      if cuts_no_row(system, is_marked, side) {
+        every row in 0..is_marked.size {
+          every other in 0..is_marked.size {
             if @of_row[row] is not none and @of_row[row] == @of_row[other] {
               side.equations.has(row) == side.equations.has(other)
             }
@@ -101,26 +98,26 @@ pub spec fn Numbering.fits(self, system: Incidence, distances: [Size?]) -> Bool 
 }
 
 // Parts are numbered in the order of their first rows.
-pub fn number_parts(system: Incidence, distances: excess.Distances) -> Numbering {
-  proved require distances.size == system.rows.size
-  claim result.fits(system, distances)
+pub fn number_parts(system: Incidence, is_marked: [Bool]) -> Numbering {
+  proved require is_marked.size == system.rows.size
+  claim result.fits(system, is_marked)
 
-  links = link(system, distances)
-  leaders = links.sets.labels(distances.size)
-  var numbers = Map<Size, Size>(), of_row: List<Size?> = List.filled(distances.size, none)
-  for row, distance in distances {
-    invariant every other in 0..distances.size {
-      (of_row[other] is none) == (other >= row or distances[other] is none)
+  links = link(system, is_marked)
+  leaders = links.sets.labels(is_marked.size)
+  var numbers = Map<Size, Size>(), of_row: List<Size?> = List.filled(is_marked.size, none)
+  for row in 0..is_marked.size {
+    invariant every other in 0..is_marked.size {
+      (of_row[other] is none) == (other >= row or not is_marked[other])
     }
 
-    invariant every other in 0..distances.size {
+    invariant every other in 0..is_marked.size {
       of_row[other] is none or numbers.get(leaders[other]) == of_row[other]
     }
 
     invariant every at, entry in numbers.entry_list() { entry.value == at }
     invariant every part in 0..numbers.size { of_row.has(part) }
 
-    if distance is not none {
+    if is_marked[row] {
       of_row[row] = numbers.get_or_insert(leaders[row], numbers.size)
     }
   }

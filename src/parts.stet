@@ -31,17 +31,16 @@ fn members(numbers: [Size?], part_count: Size) -> List<List<Size>> {
   lists
 }
 
-// Groups the rows that have a distance, and the columns that they mention, into parts that share no
-// column.
-pub fn group(system: Incidence, distances: excess.Distances) -> List<Part> {
-  proved require distances.size == system.rows.size
+// Groups the marked rows, and the columns that they mention, into parts that share no column.
+pub fn group(system: Incidence, is_marked: [Bool]) -> List<Part> {
+  proved require is_marked.size == system.rows.size
   claim are_pieces(system, result)
-  claim every row in 0..distances.size { has_equation(result, row) == (distances[row] is not none) }
+  claim every row in 0..is_marked.size { has_equation(result, row) == is_marked[row] }
   claim every part in result {
     not part.equations.is_empty() and pieces.has_just_mentioned_unknowns(system, part)
   }
 
-  numbering = linking.number_parts(system, distances)
+  numbering = linking.number_parts(system, is_marked)
   rows = members(numbering.of_row, numbering.part_count)
   columns = members(numbering.of_column, numbering.part_count)
   parts = List.filled_by(numbering.part_count, part => Part {
@@ -50,7 +49,7 @@ pub fn group(system: Incidence, distances: excess.Distances) -> List<Part> {
   })
 
   prove every side: Side {
-    if pieces.cuts_no_mention(system, parts, side) { cuts_no_row(system, distances, side) }
+    if pieces.cuts_no_mention(system, parts, side) { cuts_no_row(system, is_marked, side) }
   }
 
   parts
@@ -62,7 +61,7 @@ pub fn overdetermined(system: Incidence, pairs: Pairing) -> List<Part> {
   claim pairs.is_largest(system) and are_overdetermined(system, result)
 
   distances = excess.find(system, pairs)
-  parts = group(system, distances)
+  parts = group(system, distances.map(distance => distance is not none))
   proof spares.marks_are_the_spare_equations(system, pairs, distances)
   prove every part in parts { part.equations.size > part.unknowns.size } by {
     pieces.has_a_surplus(system, pairs, distances, parts, part)

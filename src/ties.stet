@@ -28,8 +28,7 @@ pub fn find(signature: Signature, times: Times) -> List<Tie> {
 
   written_orders = signature.highest_orders(List.filled(times.size, 0))
   orders = signature.highest_orders(times)
-  marks: List<Size?> = times.map(count => if count > 0 { some(count) } else { none })
-  grouped = parts.group(signature.incidence, marks)
+  grouped = parts.group(signature.incidence, times.map(count => count > 0))
   var ties = grouped.map(piece => Tie {
     piece,
     states: piece.unknowns.filter(column => written_orders[column] > 0),
