@@ -1,5 +1,6 @@
 // Puts a sound system's equations in a solving order, in blocks that must be solved together.
 import ./cycles { Schedule, depends_on }
+import ./grouping
 import ./incidence { Incidence, is_ascending }
 import ./pairing { Pairing }
 
@@ -37,27 +38,11 @@ pub spec fn are_inseparable(system: Incidence, pairs: Pairing, blocks: [Block]) 
   }
 }
 
-fn collect(block_of: [Size], block_count: Size) -> List<Block> {
-  claim result.size == block_count
-  claim every number in 0..block_count {
-    is_ascending(result[number], block_of.size)
-      and every equation in result[number] { block_of[equation] == number }
-  }
-
-  claim every equation in 0..block_of.size {
-    block_of[equation] < block_count and result[block_of[equation]].has(equation)
-  }
-
-  var blocks = List.filled(block_count, Block())
-  for equation, number in block_of { blocks[number].push(equation) }
-  blocks
-}
-
 // `pairs` has to leave no unknown unpaired.
 pub fn solving_order(system: Incidence, pairs: Pairing) -> List<Block> {
   proved require pairs.fits(system)
   claim is_solving_order(system, pairs, result) and are_inseparable(system, pairs, result)
 
   numbering = cycles.number_blocks(system, pairs)
-  collect(numbering.block_of, numbering.block_count)
+  grouping.positions(numbering.block_of, numbering.block_count, block => block)
 }

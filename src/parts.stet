@@ -1,6 +1,7 @@
 // Isolates the parts of a system that have too many or too few equations.
 import ./excess
-import ./incidence { Incidence, is_ascending }
+import ./grouping
+import ./incidence { Incidence }
 import ./linking { cuts_no_row }
 import ./pairing { Pairing }
 import ./pieces { Side, are_overdetermined, are_pieces, are_underdetermined, has_equation }
@@ -12,25 +13,6 @@ pub data Part { equations: List<Size> = [], unknowns: List<Size> = [] }
 // How many more equations than unknowns it has.
 pub fn Part.surplus(self) -> Int { @equations.size - @unknowns.size }
 
-// For each part, the positions that are given its number.
-fn members(numbers: [Size?], part_count: Size) -> List<List<Size>> {
-  claim result.size == part_count
-  claim every part in 0..part_count {
-    is_ascending(result[part], numbers.size) and every at in result[part] { numbers[at] == part }
-  }
-
-  claim every at in 0..numbers.size {
-    if numbers[at] is some(part) { part < part_count and result[part].has(at) }
-  }
-
-  var lists = List.filled(part_count, List<Size>())
-  for at, number in numbers {
-    if number is some(part) { lists[part].push(at) }
-  }
-
-  lists
-}
-
 // Groups the marked rows, and the columns that they mention, into parts that share no column.
 pub fn group(system: Incidence, is_marked: [Bool]) -> List<Part> {
   proved require is_marked.size == system.rows.size
@@ -41,8 +23,8 @@ pub fn group(system: Incidence, is_marked: [Bool]) -> List<Part> {
   }
 
   numbering = linking.number_parts(system, is_marked)
-  rows = members(numbering.of_row, numbering.part_count)
-  columns = members(numbering.of_column, numbering.part_count)
+  rows = grouping.positions(numbering.of_row, numbering.part_count, part => part)
+  columns = grouping.positions(numbering.of_column, numbering.part_count, part => part)
   parts = List.filled_by(numbering.part_count, part => Part {
     equations: rows[part],
     unknowns: columns[part],
