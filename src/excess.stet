@@ -8,6 +8,11 @@ import ./pairing { Pairing }
 // for the other rows.
 pub type Distances = List<Size?>
 
+// This is -1 for a row that isn't marked.
+pub spec fn distance_of(distances: [Size?], row: Int) -> Int {
+  if distances.get(row) is some(some(distance)) { distance } else { -1 }
+}
+
 // Whether a marked row is paired with this column.
 pub spec fn is_held(pairs: Pairing, distances: [Size?], column: Int) -> Bool {
   pairs.row_of[column] is some(holder) and distances[holder] is not none

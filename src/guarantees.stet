@@ -5,63 +5,9 @@ import ./excess
 import ./incidence { Incidence }
 import ./invariance { Shuffle, is_reordered }
 import ./pairing { Pairing }
-import ./pieces { has_equation, has_unknown }
+import ./pieces
 import ./same_parts { are_same_parts }
 import ./spares
-
-// However a system is reordered, the same equations are overdetermined, and the same unknowns are
-// underdetermined.
-pub proof fn reordering_keeps_the_faults(
-  a: Incidence,
-  b: Incidence,
-  rows: Shuffle,
-  columns: Shuffle,
-) {
-  require is_reordered(a, b, rows, columns)
-  claim if diagnose(a) returns :faulty(in_a) and diagnose(b) returns :faulty(in_b) {
-    every equation in 0..a.rows.size {
-      has_equation(in_a.overdetermined, equation)
-        == has_equation(in_b.overdetermined, rows.to[equation])
-    }
-  }
-
-  claim if diagnose(a) returns :faulty(in_a) and diagnose(b) returns :faulty(in_b) {
-    every unknown in 0..a.column_count {
-      has_unknown(in_a.underdetermined, unknown)
-        == has_unknown(in_b.underdetermined, columns.to[unknown])
-    }
-  }
-
-  if diagnose(a) returns :faulty(_) and diagnose(b) returns :faulty(_) {
-    a_pairs = pairing.largest(a)
-    b_pairs = pairing.largest(b)
-    spares.same_equations_are_spare(
-      a,
-      a_pairs,
-      excess.find(a, a_pairs),
-      b,
-      b_pairs,
-      excess.find(b, b_pairs),
-      rows,
-      columns,
-    )
-    a_flipped = a.transposed()
-    b_flipped = b.transposed()
-    invariance.transposes_are_reordered(a, b, a_flipped, b_flipped, rows, columns)
-    spares.spare_unknowns_are_spare_rows(a, a_flipped)
-    spares.spare_unknowns_are_spare_rows(b, b_flipped)
-    spares.same_equations_are_spare(
-      a_flipped,
-      a_pairs.transposed(),
-      excess.find(a_flipped, a_pairs.transposed()),
-      b_flipped,
-      b_pairs.transposed(),
-      excess.find(b_flipped, b_pairs.transposed()),
-      columns,
-      rows,
-    )
-  }
-}
 
 // However a system is reordered, it has the same parts, and each lists the same equations and
 // unknowns.
@@ -78,7 +24,7 @@ pub proof fn reordering_keeps_the_parts(
   }
 
   if diagnose(a) returns :faulty(in_a) and diagnose(b) returns :faulty(in_b) {
-    reordering_keeps_the_faults(a, b, rows, columns)
+    same_parts.same_things_are_spare(a, b, rows, columns)
     same_parts.overdetermined_parts_match(
       a, in_a.overdetermined, b, in_b.overdetermined, rows, columns,
     )

@@ -2,7 +2,7 @@
 // and columns are numbered, or on which largest pairing was found. None of this is ever run.
 import ./excess { is_closed, is_excess }
 import ./incidence { Incidence }
-import ./pairing { Pairing }
+import ./pairing { Pairing, partner_in }
 
 // A reordering of `0..size`, along with its inverse.
 pub spec data Shuffle { to: List<Int>, back: List<Int> }
@@ -211,18 +211,14 @@ pub proof fn every_column_is_paired(pairs: Pairing, complete: Pairing) {
   column_count = pairs.row_of.size
   pigeonhole_in_range(
     range_list(0, column_count),
-    column => partner(complete.row_of, column),
+    column => partner_in(complete.row_of, column),
     0,
     row_count,
   )
   pigeonhole_in_range(
     range_list(0, row_count),
-    row => partner(pairs.column_of, row),
+    row => partner_in(pairs.column_of, row),
     0,
     column_count,
   )
-}
-
-pub spec fn partner(partners: [Size?], at: Int) -> Int {
-  if 0 <= at < partners.size { partners[at] else -1 } else { -1 }
 }

@@ -22,6 +22,11 @@ pub spec fn Pairing.fits(self, incidence: Incidence) -> Bool {
 
 pub spec fn Pairing.pair_count(self) -> Int { @column_of.count(column => column is not none) }
 
+// A row's partner in `column_of`, or a column's in `row_of`. It's -1 if there's none.
+pub spec fn partner_in(partners: [Size?], at: Int) -> Int {
+  if partners.get(at) is some(some(partner)) { partner } else { -1 }
+}
+
 // Whether no other pairing of these rows and columns has more pairs.
 pub spec fn Pairing.is_largest(self, incidence: Incidence) -> Bool {
   @fits(incidence) and every other: Pairing {

@@ -1,8 +1,7 @@
 // Says just what the parts of a faulty system have to be. None of this is ever run.
-import ./excess { is_excess }
+import ./excess { distance_of, is_excess }
 import ./incidence { Incidence, is_ascending }
-import ./invariance { partner }
-import ./pairing { Pairing }
+import ./pairing { Pairing, partner_in }
 import ./parts { Part }
 import ./spares { is_spare_equation, is_spare_unknown }
 
@@ -125,12 +124,13 @@ proof fn has_an_unpaired_row(
 ) {
   require is_excess(system, pairs, marks), is_marked_piece(system, marks, part)
   require part.equations.has(row)
-  decreases partner(marks, row)
+  decreases distance_of(marks, row)
   claim any unpaired in part.equations { pairs.column_of[unpaired] is none }
 
   if pairs.column_of[row] is some(column) {
     prove every rival in 0..marks.size {
-      if 0 <= partner(marks, rival) < partner(marks, row) and system.rows[rival].has(column) {
+      if 0 <= distance_of(marks, rival) < distance_of(marks, row)
+          and system.rows[rival].has(column) {
         any unpaired in part.equations { pairs.column_of[unpaired] is none }
       }
     } by {
@@ -162,7 +162,7 @@ pub proof fn has_a_surplus(
 
   pigeonhole(
     part.unknowns,
-    column => partner(pairs.row_of, column),
+    column => partner_in(pairs.row_of, column),
     part.equations.map(row => Int(row)),
   )
 }

@@ -1,7 +1,6 @@
 // Says what it is to differentiate as little as possible, with no mention of how that's searched
 // for. None of this is ever run.
-import ./invariance { partner }
-import ./pairing { Pairing }
+import ./pairing { Pairing, partner_in }
 import ./signature { Signature }
 
 // How often to differentiate each row, and which column to solve it for.
@@ -49,7 +48,7 @@ spec fn rows_ahead(one: Plan, other: Plan, least: Int) -> [Int] {
 
 // The row that `other` pairs with the column that `one` gives to this row.
 spec fn heir(one: Plan, other: Plan, row: Int) -> Int {
-  partner(other.pairs.row_of, partner(one.pairs.column_of, row))
+  partner_in(other.pairs.row_of, partner_in(one.pairs.column_of, row))
 }
 
 // No heir's lead is lower than its row's, and no two rows have the same heir. So the rows with at

@@ -1,11 +1,16 @@
-// Proves that if two orders of a system have the same equations and unknowns in their parts, they
-// split them into the same parts. None of this is ever run.
+// The steps toward `guarantees.reordering_keeps_the_parts`. Two orders of a system have the same
+// equations and unknowns in their parts, and so they split them into the same parts. None of this
+// is ever run.
+import ./diagnosis { diagnose }
+import ./excess
 import ./incidence { Incidence, is_ascending }
 import ./invariance { Shuffle, is_reordered }
+import ./pairing
 import ./parts { Part }
 import ./pieces {
   Side, are_overdetermined, are_pieces, are_underdetermined, has_equation, has_unknown,
 }
+import ./spares
 
 // Whether `b` has just the equations and unknowns of `a`, once they're reordered.
 pub spec fn is_same_part(a: Part, b: Part, rows: Shuffle, columns: Shuffle) -> Bool {
@@ -23,6 +28,54 @@ pub spec fn are_same_parts(a: [Part], b: [Part], rows: Shuffle, columns: Shuffle
     and every in_b in b {
       any in_a in a { is_same_part(in_a, in_b, rows, columns) }
     }
+}
+
+// However a system is reordered, its parts have the same spare equations and unknowns between them.
+pub proof fn same_things_are_spare(a: Incidence, b: Incidence, rows: Shuffle, columns: Shuffle) {
+  require is_reordered(a, b, rows, columns)
+  claim if diagnose(a) returns :faulty(in_a) and diagnose(b) returns :faulty(in_b) {
+    every equation in 0..a.rows.size {
+      has_equation(in_a.overdetermined, equation)
+        == has_equation(in_b.overdetermined, rows.to[equation])
+    }
+  }
+
+  claim if diagnose(a) returns :faulty(in_a) and diagnose(b) returns :faulty(in_b) {
+    every unknown in 0..a.column_count {
+      has_unknown(in_a.underdetermined, unknown)
+        == has_unknown(in_b.underdetermined, columns.to[unknown])
+    }
+  }
+
+  if diagnose(a) returns :faulty(_) and diagnose(b) returns :faulty(_) {
+    a_pairs = pairing.largest(a)
+    b_pairs = pairing.largest(b)
+    spares.same_equations_are_spare(
+      a,
+      a_pairs,
+      excess.find(a, a_pairs),
+      b,
+      b_pairs,
+      excess.find(b, b_pairs),
+      rows,
+      columns,
+    )
+    a_flipped = a.transposed()
+    b_flipped = b.transposed()
+    invariance.transposes_are_reordered(a, b, a_flipped, b_flipped, rows, columns)
+    spares.spare_unknowns_are_spare_rows(a, a_flipped)
+    spares.spare_unknowns_are_spare_rows(b, b_flipped)
+    spares.same_equations_are_spare(
+      a_flipped,
+      a_pairs.transposed(),
+      excess.find(a_flipped, a_pairs.transposed()),
+      b_flipped,
+      b_pairs.transposed(),
+      excess.find(b_flipped, b_pairs.transposed()),
+      columns,
+      rows,
+    )
+  }
 }
 
 // Whether these are pieces that aren't empty, and that no mention leads from one to another.

@@ -1,9 +1,9 @@
 // Says which equations and unknowns could be spared, with no mention of how they're searched for,
 // and proves that the search marks just those. None of this is ever run.
-import ./excess { is_closed, is_excess }
+import ./excess { distance_of, is_closed, is_excess }
 import ./incidence { Incidence }
-import ./invariance { Shuffle, is_reordered, paired_rows, partner }
-import ./pairing { Pairing }
+import ./invariance { Shuffle, is_reordered, paired_rows }
+import ./pairing { Pairing, partner_in }
 
 // Whether as many pairs as possible can be made without this equation.
 pub spec fn is_spare_equation(system: Incidence, equation: Int) -> Bool {
@@ -79,7 +79,7 @@ spec fn leaves_out(
     and other.pair_count() == pairs.pair_count()
     and other.column_of[row] is none
     and every further in 0..marks.size {
-      if partner(marks, further) > partner(marks, row) {
+      if distance_of(marks, further) > distance_of(marks, row) {
         other.column_of[further] == pairs.column_of[further]
       }
     }
@@ -89,12 +89,13 @@ spec fn leaves_out(
 // mentions its column, and then hand the column to that row.
 proof fn can_be_left_out(system: Incidence, pairs: Pairing, marks: [Size?], row: Size) {
   require is_excess(system, pairs, marks), row < marks.size, marks[row] is not none
-  decreases partner(marks, row)
+  decreases distance_of(marks, row)
   claim any other: Pairing { leaves_out(system, pairs, marks, row, other) }
 
   if pairs.column_of[row] is some(column) {
     prove every rival in 0..marks.size {
-      if 0 <= partner(marks, rival) < partner(marks, row) and system.rows[rival].has(column) {
+      if 0 <= distance_of(marks, rival) < distance_of(marks, row)
+          and system.rows[rival].has(column) {
         any other: Pairing { leaves_out(system, pairs, marks, row, other) }
       }
     } by {
@@ -191,8 +192,8 @@ proof fn transposing_keeps_the_count(pairs: Pairing) {
   claim pairs.transposed().pair_count() == pairs.pair_count()
 
   flipped = pairs.transposed()
-  pigeonhole(paired_rows(pairs), row => partner(pairs.column_of, row), paired_rows(flipped))
-  pigeonhole(paired_rows(flipped), column => partner(pairs.row_of, column), paired_rows(pairs))
+  pigeonhole(paired_rows(pairs), row => partner_in(pairs.column_of, row), paired_rows(flipped))
+  pigeonhole(paired_rows(flipped), column => partner_in(pairs.row_of, column), paired_rows(pairs))
 }
 
 proof fn transposing_keeps_it_largest(system: Incidence, flipped: Incidence, pairs: Pairing) {
